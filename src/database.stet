@@ -1,0 +1,17 @@
+// The tables, with the constraints and rules that hold whichever route writes to them.
+import server/db
+import server/idempotency_sql
+
+pub type Migrations {}
+
+// To change a table, add a step at the end. Never edit one that has run.
+pub Migrations is db.Schema {
+  steps = [
+    db.app_id("25e8743178b541db"),
+    idempotency_sql.create_table,
+    db.step(
+      "create_school",
+      "create table school (id bigserial primary key, code text not null unique, name text not null)",
+    ),
+  ]
+}

@@ -1,20 +1,130 @@
 // Who is calling, and which rows they may reach. A statement takes each table from one of these
-// functions, so a handler can't forget the caller's limits.
+// functions, so a handler can't forget the caller's limits. A row that's out of reach gets 404.
+import error
+import json { Json }
 import keys
-import sql
+import sql { Row }
 import server/auth
+import server/db { Tx }
 import server/http { SignedIn }
 import server/tables
+import server/verbs
 
+// ## Callers
+
+pub type Role = teacher | technician | admin
+pub Role is Json
+pub Role is Row
+
+// The migration that creates the accounts adds this one, which is an admin.
+pub const first_admin_id = 1
+
+data TokenOwner is Row { id: Int }
+
+// The first admin's token is a setting. Every other is stored, as its hash.
 pub fn sign_in(request: http.SignInRequest, admin_token: keys.Key) -> auth.SignIn<Text> {
   proof = auth.verify_key("ADMIN_TOKEN", request.bearer(), admin_token) catch e {
     return auth.key_unavailable(e)
   }
 
-  auth.by_proof(proof, 0)
+  if proof is not none {
+    return auth.by_proof_lookup(proof, _ => :found("{first_admin_id}", 0))
+  }
+
+  auth.by_hash(request.bearer(), hash => {
+    owner = Accounts.whole().find_by_token<TokenOwner>("token_hash", hash) else return :unknown
+    :found("{owner.id}", 0)
+  })
 }
 
-pub type Schools {}
-Schools is tables.Shared { name = "school" }
+// The part of the district that someone works in.
+type Reach = district | school(Int) | own_classrooms(school_id: Int)
 
-pub fn managed_schools(_: SignedIn<Text>) -> sql.Writable<Schools, sql.Everyone> { Schools.rows() }
+// Anyone who is signed in.
+pub check User { pub readonly id: Int, reach: Reach }
+
+// An admin, or a technician, who manages one school.
+pub check Manager { pub readonly user: User }
+
+pub check Admin { pub readonly manager: Manager }
+
+data Position is Row { id: Int, role: Role, school_id: Int? }
+
+fn look_up(edit tx: Tx, by: SignedIn<Text>) -> User {
+  id = by.id.to_int() else panic("sign_in returns an account's id")
+  position = error.found(tx.find<Position>(Accounts.rows(), id))
+  reach: Reach = match (position.role, position.school_id) {
+    (:admin, _) => :district
+    (:technician, some(school_id)) => :school(school_id)
+    (:teacher, some(school_id)) => :own_classrooms(school_id)
+    (_, none) => panic("a constraint gives every technician and teacher a school")
+  }
+
+  User { id, reach }
+}
+
+pub User is verbs.Caller<Text> {
+  checks = []
+  fn admit(take by: SignedIn<Text>, _: (), edit tx: Tx) -> User { look_up(edit tx, by) }
+}
+
+pub Manager is verbs.Caller<Text> {
+  checks = ["not a teacher"]
+
+  fn admit(take by: SignedIn<Text>, _: (), edit tx: Tx) -> Manager {
+    user = look_up(edit tx, by)
+    if user.reach is :own_classrooms(_) { fail error.forbidden("A teacher can't do this.") }
+    Manager { user }
+  }
+}
+
+pub Admin is verbs.Caller<Text> {
+  checks = ["not a teacher", "not a technician"]
+
+  fn admit(take by: SignedIn<Text>, _: (), edit tx: Tx) -> Admin {
+    user = look_up(edit tx, by)
+    if user.reach is not :district { fail error.forbidden("Only an admin can do this.") }
+    Admin { manager: Manager { user } }
+  }
+}
+
+// Returns none for an admin.
+fn User.school_id(self) -> Int? {
+  match @reach {
+    :district => none
+    :school(id) | :own_classrooms(id) => id
+  }
+}
+
+// ## Schools and accounts
+
+pub type Editable<T> = sql.Writable<T, sql.Everyone>
+
+pub type Schools {}
+
+Schools is tables.Shared {
+  name = "school"
+  fixed = ["code"]
+}
+
+// Everyone's, since a technician has to choose where to send tablets.
+pub fn school_directory() -> sql.Rows<Schools> { Schools.rows().read_only() }
+
+pub fn managed_schools(manager: Manager) -> Editable<Schools> {
+  school_id = manager.user.school_id() else return Schools.rows()
+  Schools.rows().restrict_to("id = {school_id}")
+}
+
+pub type Accounts {}
+
+Accounts is tables.Shared {
+  name = "account"
+  fixed = ["role", "school_id"]
+}
+
+pub fn accounts(manager: Manager) -> sql.Rows<Accounts> {
+  school_id = manager.user.school_id() else return Accounts.rows().read_only()
+  Accounts.rows().where("school_id = {school_id}").read_only()
+}
+
+pub fn managed_accounts(_: Admin) -> Editable<Accounts> { Accounts.rows() }

@@ -1,6 +1,7 @@
 // What several routes read and send.
 import json { Json }
 import sql { Row }
+import server/owned
 
 pub type Name = Text where 1 <= it.char_count() <= 200
 
@@ -15,3 +16,6 @@ expect is_code("LIN") and is_code("204B")
 expect not is_code(each("", "lin", "A-1", "ABCDEFGHIJKLM"))
 
 pub data Added is Json, Row { id: Int }
+
+// A list's `after` and `limit`, from the query string.
+pub type Paging = owned.Wanted<200>

@@ -13,5 +13,19 @@ pub Migrations is db.Schema {
       "create_school",
       "create table school (id bigserial primary key, code text not null unique, name text not null)",
     ),
+    db.step(
+      "create_account",
+      """
+        create table account (
+          id bigserial primary key,
+          name text not null,
+          role text not null check (role in ('teacher', 'technician', 'admin')),
+          school_id bigint references school,
+          token_hash bytea unique,
+          check ((role = 'admin') = (school_id is null)),
+          unique (school_id, id));
+        insert into account (name, role) values ('admin', 'admin')
+        """,
+    ),
   ]
 }

@@ -1,19 +1,29 @@
 // The district's schools.
 import error
 import json { Json }
-import server/db { Tx }
-import server/http { Created, SignedIn }
+import sql { Row }
+import server/db { Page, Tx }
+import server/http { Created }
 import server/verbs { Verbs }
-import ./access
-import ./api { Added, Code, Name }
+import ./access { Admin, User }
+import ./api { Added, Code, Name, Paging }
 
-pub fn add_routes(edit router: http.Router<Text>) { router.change("POST /schools", add_school) }
+pub fn add_routes(edit router: http.Router<Text>) {
+  router.query("GET /schools", list_schools)
+  router.change("POST /schools", add_school)
+}
+
+data School is Json, Row { id: Int, code: Text, name: Text }
+
+fn list_schools(_: User, edit tx: Tx, paging: Paging) -> Page<School> {
+  tx.page<School>(access.school_directory(), "id", paging.page())
+}
 
 data NewSchool is Json { code: Code, name: Name }
 
-fn add_school(admin: SignedIn<Text>, edit tx: Tx, new: NewSchool) -> Created<Added> {
+fn add_school(admin: Admin, edit tx: Tx, new: NewSchool) -> Created<Added> {
   added = tx.execute_one<Added>("""
-    insert into {access.managed_schools(admin)} (code, name) values ({new.code}, {new.name})
+    insert into {access.managed_schools(admin.manager)} (code, name) values ({new.code}, {new.name})
     on conflict (code) do nothing returning id
     """)
   Created(added else fail error.conflict("Another school has that code.", code: "code_taken"))

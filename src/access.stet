@@ -128,3 +128,48 @@ pub fn accounts(manager: Manager) -> sql.Rows<Accounts> {
 }
 
 pub fn managed_accounts(_: Admin) -> Editable<Accounts> { Accounts.rows() }
+
+// ## Apps and classrooms
+
+pub type Apps {}
+Apps is tables.Shared { name = "app" }
+
+pub fn app_catalog() -> sql.Rows<Apps> { Apps.rows().read_only() }
+
+pub fn managed_apps(_: Manager) -> Editable<Apps> { Apps.rows() }
+
+pub type Classrooms {}
+
+Classrooms is tables.Shared {
+  name = "classroom"
+  fixed = ["school_id", "code"]
+}
+
+// Whoever reaches a classroom reaches what's in it.
+fn classrooms_in_reach(user: User) -> Editable<Classrooms> {
+  match user.reach {
+    :district => Classrooms.rows()
+    :school(school_id) => Classrooms.rows().restrict_to("school_id = {school_id}")
+    :own_classrooms(school_id) =>
+      Classrooms.rows().restrict_to("school_id = {school_id} and teacher_id = {user.id}")
+  }
+}
+
+pub fn classrooms(user: User) -> sql.Rows<Classrooms> { classrooms_in_reach(user).read_only() }
+
+pub fn managed_classrooms(manager: Manager) -> Editable<Classrooms> {
+  classrooms_in_reach(manager.user)
+}
+
+pub type NeededApps {}
+NeededApps is tables.Shared { name = "needed_app" }
+
+fn needed_apps_in_reach(user: User) -> Editable<NeededApps> {
+  NeededApps.rows().restrict_to("classroom_id in (select id from {classrooms(user)})")
+}
+
+pub fn needed_apps(user: User) -> sql.Rows<NeededApps> { needed_apps_in_reach(user).read_only() }
+
+pub fn managed_needed_apps(manager: Manager) -> Editable<NeededApps> {
+  needed_apps_in_reach(manager.user)
+}

@@ -12,7 +12,7 @@ import ./api { Added, Name, Paging }
 
 pub fn add_routes(edit router: http.Router<Text>) {
   router.query("GET /accounts", list_accounts)
-  router.change("POST /accounts", add_account)
+  router.change("POST /accounts", create_account)
 
   // A token is never stored, so a retry can't be sent the same one. It gets a new one.
   router.change("POST /accounts/:id/token", replace_token, key: :ignored)
@@ -27,7 +27,7 @@ fn list_accounts(manager: Manager, edit tx: Tx, paging: Paging) -> Page<Account>
 
 data NewAccount is Json { name: Name, role: Role, school_id: Int? = none }
 
-fn add_account(admin: Admin, edit tx: Tx, new: NewAccount) -> Created<Added> {
+fn create_account(admin: Admin, edit tx: Tx, new: NewAccount) -> Created<Added> {
   error.check(
     (new.role is :admin) == (new.school_id is none),
     "A technician or a teacher needs a school_id, and an admin has none.",

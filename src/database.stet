@@ -27,5 +27,23 @@ pub Migrations is db.Schema {
         insert into account (name, role) values ('admin', 'admin')
         """,
     ),
+    db.step(
+      "create_classroom",
+      """
+        create table app (id bigserial primary key, name text not null unique);
+        create table classroom (
+          id bigserial primary key,
+          school_id bigint not null references school,
+          code text not null,
+          teacher_id bigint,
+          foreign key (school_id, teacher_id) references account (school_id, id),
+          unique (school_id, code),
+          unique (school_id, id));
+        create table needed_app (
+          classroom_id bigint not null references classroom,
+          app_id bigint not null references app,
+          primary key (classroom_id, app_id))
+        """,
+    ),
   ]
 }

@@ -42,3 +42,42 @@ pub fn add_person(name: Str, role: Role, school_id: Int) -> Person {
   id = created(admin().post("/accounts", body))
   Person { id, client: with_token(name, admin().post("/accounts/{id}/token", "").text_at("token")) }
 }
+
+// Returns a body with one field, such as {"cart_id":3}.
+pub fn with_id(field: Str, id: Int) -> Text { json.object().put(field, id).finish() }
+
+// A school with a technician, and a teacher who has its room 101.
+pub data Site {
+  id: Int,
+  technician: TestClient,
+  teacher: TestClient,
+  teacher_id: Int,
+  classroom: Int,
+}
+
+pub fn add_site(code: Str) -> Site {
+  id = add_school(code)
+  technician = add_person("{code} technician", :technician, id).client
+  teacher = add_person("{code} teacher", :teacher, id)
+  classroom = created(technician.post("/classrooms", new_classroom(id, "101")))
+  taught = technician.put("/classrooms/{classroom}/teacher", with_id("teacher_id", teacher.id))
+  expect taught.status() == 204
+  Site { id, technician, teacher: teacher.client, teacher_id: teacher.id, classroom }
+}
+
+fn new_classroom(school_id: Int, code: Str) -> Text {
+  json.object().put("school_id", school_id).put("code", code).finish()
+}
+
+pub fn add_classroom(site: Site, code: Str) -> Int {
+  created(site.technician.post("/classrooms", new_classroom(site.id, code)))
+}
+
+pub fn add_app(name: Str) -> Int {
+  created(admin().post("/apps", json.object().put("name", name).finish()))
+}
+
+pub fn set_apps(classroom: Int, app_ids: [Int]) {
+  body = json.object().put("app_ids", app_ids).finish()
+  expect admin().put("/classrooms/{classroom}/needs", body).status() == 204
+}

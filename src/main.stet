@@ -11,12 +11,16 @@ import server/db { Db, Tx }
 import server/http
 import ./access
 import ./accounts
+import ./apps
+import ./classrooms
 import ./database
 import ./schools
 
 fn add_routes(edit router: http.Router<Text>) {
   schools.add_routes(edit router)
   accounts.add_routes(edit router)
+  apps.add_routes(edit router)
+  classrooms.add_routes(edit router)
   router.health("/healthz", () => true)
 }
 

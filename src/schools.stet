@@ -10,7 +10,7 @@ import ./api { Added, Code, Name, Paging }
 
 pub fn add_routes(edit router: http.Router<Text>) {
   router.query("GET /schools", list_schools)
-  router.change("POST /schools", add_school)
+  router.change("POST /schools", create_school)
 }
 
 data School is Json, Row { id: Int, code: Text, name: Text }
@@ -21,7 +21,7 @@ fn list_schools(_: User, edit tx: Tx, paging: Paging) -> Page<School> {
 
 data NewSchool is Json { code: Code, name: Name }
 
-fn add_school(admin: Admin, edit tx: Tx, new: NewSchool) -> Created<Added> {
+fn create_school(admin: Admin, edit tx: Tx, new: NewSchool) -> Created<Added> {
   added = tx.execute_one<Added>("""
     insert into {access.managed_schools(admin.manager)} (code, name) values ({new.code}, {new.name})
     on conflict (code) do nothing returning id

@@ -1,0 +1,49 @@
+import json
+import keys
+import server/scenarios
+import ./district {
+  add_app, add_classroom, add_site, admin, refusal, set_apps, test_keys, with_server,
+}
+
+with scenarios, Keys, keys.KeyChecks = test_keys()
+
+test "a technician sees their school's classrooms, and a teacher only their own" {
+  with_server(() => {
+    (lincoln, maple) = (add_site("LIN"), add_site("MAP"))
+    library = add_classroom(lincoln, "LIB")
+    expect admin().get("/classrooms").int_at("items.size") == 3
+    expect lincoln.technician.get("/classrooms").int_at("items.size") == 2
+    expect lincoln.teacher.get("/classrooms").int_at("items.size") == 1
+    expect lincoln.teacher.get("/classrooms/{library}/needs").status() == 404
+
+    new = json.object().put("school_id", lincoln.id).put("code", "LIB").finish()
+    expect refusal(lincoln.technician.post("/classrooms", new)) == "409 code_taken"
+    expect maple.technician.post("/classrooms", new).status() == 404
+    expect lincoln.teacher.post("/classrooms", new).status() == 403
+  })
+}
+
+test "a classroom's teacher is from its own school, and can be taken off it" {
+  with_server(() => {
+    (lincoln, maple) = (add_site("LIN"), add_site("MAP"))
+    path = "/classrooms/{lincoln.classroom}/teacher"
+    expect admin().put(path, district.with_id("teacher_id", maple.teacher_id)).status() == 404
+    expect maple.technician.put(path, `{"teacher_id":null}`).status() == 404
+    expect lincoln.technician.put(path, `{"teacher_id":null}`).status() == 204
+    expect lincoln.teacher.get("/classrooms").int_at("items.size") == 0
+  })
+}
+
+test "a classroom's apps are replaced as a whole, and come from the catalog" {
+  with_server(() => {
+    (lincoln, math, art) = (add_site("LIN"), add_app("Math"), add_app("Art"))
+    expect refusal(admin().post("/apps", `{"name":"Art"}`)) == "409 name_taken"
+    expect lincoln.teacher.get("/apps").int_at("items.size") == 2
+
+    path = "/classrooms/{lincoln.classroom}/needs"
+    set_apps(lincoln.classroom, [math])
+    set_apps(lincoln.classroom, [art, art])
+    expect lincoln.technician.put(path, `{"app_ids":[99]}`).status() == 404
+    expect lincoln.teacher.get(path).json_at("apps") == `[{"id":2,"name":"Art"}]`
+  })
+}

@@ -173,3 +173,31 @@ pub fn needed_apps(user: User) -> sql.Rows<NeededApps> { needed_apps_in_reach(us
 pub fn managed_needed_apps(manager: Manager) -> Editable<NeededApps> {
   needed_apps_in_reach(manager.user)
 }
+
+// ## Carts and tablets
+
+pub type Carts {}
+Carts is tables.Shared { name = "cart" }
+
+fn carts_in_reach(user: User) -> Editable<Carts> {
+  Carts.rows().restrict_to("classroom_id in (select id from {classrooms(user)})")
+}
+
+pub fn carts(user: User) -> sql.Rows<Carts> { carts_in_reach(user).read_only() }
+
+pub fn managed_carts(manager: Manager) -> Editable<Carts> { carts_in_reach(manager.user) }
+
+pub type Tablets {}
+
+Tablets is tables.Shared {
+  name = "tablet"
+  fixed = ["serial"]
+}
+
+fn tablets_in_reach(user: User) -> Editable<Tablets> {
+  Tablets.rows().restrict_to("cart_id in (select id from {carts(user)})")
+}
+
+pub fn tablets(user: User) -> sql.Rows<Tablets> { tablets_in_reach(user).read_only() }
+
+pub fn managed_tablets(manager: Manager) -> Editable<Tablets> { tablets_in_reach(manager.user) }

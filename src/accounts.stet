@@ -9,6 +9,7 @@ import server/row
 import server/verbs { Verbs }
 import ./access { Admin, Manager, Role }
 import ./api { Added, Name, Paging }
+import ./schools
 
 pub fn add_routes(edit router: http.Router<Text>) {
   router.query("GET /accounts", list_accounts)
@@ -32,9 +33,7 @@ fn create_account(admin: Admin, edit tx: Tx, new: NewAccount) -> Created<Added> 
     (new.role is :admin) == (new.school_id is none),
     "A technician or a teacher needs a school_id, and an admin has none.",
   )
-  if new.school_id is some(id) {
-    _ = error.found(tx.find<Added>(access.school_directory(), id))
-  }
+  if new.school_id is some(id) { _ = schools.find(edit tx, id) }
 
   Created(row.required(tx.execute_one<Added>("""
     insert into {access.managed_accounts(admin)} (name, role, school_id)

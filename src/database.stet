@@ -1,5 +1,6 @@
 // The tables, with the constraints and rules that hold whichever route writes to them.
 import server/db
+import server/db_rules
 import server/idempotency_sql
 
 pub type Migrations {}
@@ -44,6 +45,34 @@ pub Migrations is db.Schema {
           app_id bigint not null references app,
           primary key (classroom_id, app_id))
         """,
+    ),
+    db.step(
+      "create_tablet",
+      """
+        create table cart (
+          id bigserial primary key,
+          school_id bigint not null,
+          classroom_id bigint not null,
+          slots bigint not null check (slots >= 1),
+          foreign key (school_id, classroom_id) references classroom (school_id, id),
+          unique (school_id, id));
+        create index cart_by_classroom on cart (classroom_id);
+        create table tablet (
+          id bigserial primary key,
+          serial text not null unique,
+          name text not null,
+          school_id bigint not null,
+          cart_id bigint not null,
+          slot bigint not null check (slot >= 1),
+          foreign key (school_id, cart_id) references cart (school_id, id)
+            deferrable initially deferred,
+          constraint one_per_slot unique (cart_id, slot))
+        """,
+    ),
+    db_rules.always(
+      "slots_exist",
+      "cart",
+      "not exists (select 1 from tablet where cart_id = cart.id and slot > cart.slots)",
     ),
   ]
 }

@@ -81,3 +81,13 @@ pub fn set_apps(classroom: Int, app_ids: [Int]) {
   body = json.object().put("app_ids", app_ids).finish()
   expect admin().put("/classrooms/{classroom}/needs", body).status() == 204
 }
+
+pub fn add_cart(classroom: Int, slots: Int) -> Int {
+  body = json.object().put("classroom_id", classroom).put("slots", slots).finish()
+  created(admin().post("/carts", body))
+}
+
+pub fn add_tablet(cart: Int, serial: Str) -> Int {
+  body = json.object().put("serial", serial).put("cart_id", cart).finish()
+  created(admin().post("/tablets", body))
+}

@@ -12,15 +12,19 @@ import server/http
 import ./access
 import ./accounts
 import ./apps
+import ./carts
 import ./classrooms
 import ./database
 import ./schools
+import ./tablets
 
 fn add_routes(edit router: http.Router<Text>) {
   schools.add_routes(edit router)
   accounts.add_routes(edit router)
   apps.add_routes(edit router)
   classrooms.add_routes(edit router)
+  carts.add_routes(edit router)
+  tablets.add_routes(edit router)
   router.health("/healthz", () => true)
 }
 

@@ -13,7 +13,12 @@ pub fn add_routes(edit router: http.Router<Text>) {
   router.change("POST /schools", create_school)
 }
 
-data School is Json, Row { id: Int, code: Text, name: Text }
+pub data School is Json, Row { id: Int, code: Text, name: Text }
+
+pub fn find(edit tx: Tx, id: Int) -> School {
+  tx.find<School>(access.school_directory(), id)
+    else fail error.not_found("There's no such school.")
+}
 
 fn list_schools(_: User, edit tx: Tx, paging: Paging) -> Page<School> {
   tx.page<School>(access.school_directory(), "id", paging.page())

@@ -1,0 +1,46 @@
+// Carts, which stand in a classroom and have a slot for each tablet.
+import error
+import json { Json }
+import sql { Row }
+import server/db { Page, Tx }
+import server/http { Created }
+import server/row
+import server/verbs { Verbs }
+import ./access { Manager, User }
+import ./api { Added, Paging }
+import ./classrooms { Classroom }
+import ./placement { Slot }
+
+pub fn add_routes(edit router: http.Router<Text>) {
+  router.query("GET /carts", list_carts)
+  router.change("POST /carts", create_cart)
+}
+
+pub data Cart is Json, Row { id: Int, school_id: Int, classroom_id: Int, slots: Slot }
+
+pub fn find(user: User, edit tx: Tx, id: Int) -> Cart {
+  tx.find<Cart>(access.carts(user), id) else fail error.not_found("There's no such cart.")
+}
+
+pub fn free_slots(manager: Manager, edit tx: Tx, cart: Cart) -> List<Slot> {
+  taken = tx.all<Slot>("select slot from {access.tablets(manager.user)} where cart_id = {cart.id}")
+  placement.free_slots(cart.slots, taken)
+}
+
+data Filter is http.Query { classroom_id: Int? = none }
+
+fn list_carts(user: User, edit tx: Tx, filter: Filter, paging: Paging) -> Page<Cart> {
+  var rows = access.carts(user)
+  if filter.classroom_id is some(id) { rows = rows.where("classroom_id = {id}") }
+  tx.page<Cart>(rows, "id", paging.page())
+}
+
+data NewCart is Json { classroom_id: Int, slots: Slot }
+
+fn create_cart(manager: Manager, edit tx: Tx, new: NewCart) -> Created<Added> {
+  classroom = classrooms.find(manager.user, edit tx, new.classroom_id)
+  Created(row.required(tx.execute_one<Added>("""
+    insert into {access.managed_carts(manager)} (school_id, classroom_id, slots)
+    values ({classroom.school_id}, {classroom.id}, {new.slots}) returning id
+    """)))
+}

@@ -1,0 +1,76 @@
+// Tablets, each in one slot of a cart.
+import error
+import json { Json }
+import sql { Row }
+import server/db { Page, Tx }
+import server/http { Created }
+import server/verbs { Verbs }
+import ./access { Admin, Manager, User }
+import ./api { Added, Paging }
+import ./carts
+import ./classrooms
+import ./placement { Slot }
+import ./schools
+
+pub fn add_routes(edit router: http.Router<Text>) {
+  router.query("GET /tablets", list_tablets)
+  router.query("GET /tablets/:id", find)
+  router.change("POST /tablets", register)
+  router.change("DELETE /tablets/:id", retire)
+}
+
+pub data Tablet is Json, Row {
+  id: Int,
+  serial: Text,
+  name: Text,
+  school_id: Int,
+  cart_id: Int,
+  slot: Slot,
+}
+
+pub fn find(user: User, edit tx: Tx, id: Int) -> Tablet {
+  tx.find<Tablet>(access.tablets(user), id) else fail error.not_found("There's no such tablet.")
+}
+
+// It has one spelling, so that a tablet can't be registered twice.
+type Serial = Text where is_serial(it), "must be 1 to 40 capital letters or digits"
+
+fn is_serial(text: Str) -> Bool {
+  1 <= text.size <= 40 and text.bytes.all(c => c is 'A'..='Z' | '0'..='9')
+}
+
+data Filter is http.Query { cart_id: Int? = none, serial: Serial? = none }
+
+fn list_tablets(user: User, edit tx: Tx, filter: Filter, paging: Paging) -> Page<Tablet> {
+  var rows = access.tablets(user)
+  if filter.cart_id is some(id) { rows = rows.where("cart_id = {id}") }
+  if filter.serial is some(serial) { rows = rows.where("serial = {serial}") }
+  tx.page<Tablet>(rows, "id", paging.page())
+}
+
+data NewTablet is Json { serial: Serial, cart_id: Int, slot: Slot? = none }
+
+fn register(manager: Manager, edit tx: Tx, new: NewTablet) -> Created<Added> {
+  cart = carts.find(manager.user, edit tx, new.cart_id)
+  free = carts.free_slots(manager, edit tx, cart)
+  slot = new.slot else free.first() else fail error.conflict("The cart is full.", code: "no_room")
+  error.check(slot <= cart.slots, "The cart has only {cart.slots} slots.")
+  if not free.has(slot) {
+    fail error.conflict("That slot has a tablet.", code: "slot_taken")
+  }
+
+  classroom = classrooms.find(manager.user, edit tx, cart.classroom_id)
+  name =
+    placement.tablet_name(schools.find(edit tx, cart.school_id).code, classroom.code, cart.id, slot)
+  added = tx.execute_one<Added>("""
+    insert into {access.managed_tablets(manager)} (serial, name, school_id, cart_id, slot)
+    values ({new.serial}, {name}, {cart.school_id}, {cart.id}, {slot})
+    on conflict (serial) do nothing returning id
+    """)
+  Created(added else fail error.conflict("That serial is registered.", code: "serial_taken"))
+}
+
+// This also erases what other schools recorded about the tablet, so it's for an admin.
+fn retire(admin: Admin, edit tx: Tx, id: Int) {
+  tx.must_change("delete from {access.managed_tablets(admin.manager)} where id = {id}")
+}

@@ -9,6 +9,7 @@ import server/db { Tx }
 import server/http { SignedIn }
 import server/tables
 import server/verbs
+import ./licensing { Owner }
 
 // ## Callers
 
@@ -201,3 +202,62 @@ fn tablets_in_reach(user: User) -> Editable<Tablets> {
 pub fn tablets(user: User) -> sql.Rows<Tablets> { tablets_in_reach(user).read_only() }
 
 pub fn managed_tablets(manager: Manager) -> Editable<Tablets> { tablets_in_reach(manager.user) }
+
+// ## Licenses
+
+pub type Licenses {}
+
+Licenses is tables.Shared {
+  name = "license"
+  fixed = ["app_id", "owner", "school_id", "tablet_id"]
+}
+
+pub type Seats {}
+Seats is tables.Shared { name = "seat" }
+
+pub data LicenseRow is Json, Row {
+  id: Int,
+  app_id: Int,
+  owner: Owner,
+  school_id: Int?,
+  tablet_id: Int?,
+  purchased: Size,
+  assigned: Size,
+}
+
+// Those that a manager may change, and the district's. `assigned` counts every school's seats.
+pub fn licenses(manager: Manager) -> sql.Rows<LicenseRow> {
+  var rows = Licenses.rows()
+  if manager.user.school_id() is some(id) {
+    rows = rows.where(
+      "owner = 'district' or school_id = {id} or tablet_id in (select id from {tablets(manager.user)})"
+    )
+  }
+
+  """
+    select id, app_id, owner, school_id, tablet_id, purchased,
+      (select count(*) from {Seats.rows()} where seat.license_id = license.id) as assigned
+    from {rows}
+    """
+}
+
+pub fn managed_licenses(manager: Manager) -> Editable<Licenses> {
+  school_id = manager.user.school_id() else return Licenses.rows()
+  Licenses.rows()
+    .restrict_to("school_id = {school_id} or tablet_id in (select id from {tablets(manager.user)})")
+}
+
+pub fn managed_seats(manager: Manager) -> Editable<Seats> {
+  Seats.rows().restrict_to("tablet_id in (select id from {tablets(manager.user)})")
+}
+
+pub data Holding is Row { tablet_id: Int, license: licensing.License }
+
+// The licenses on the tablets that a user reaches.
+pub fn holdings(user: User) -> sql.Rows<Holding> {
+  """
+    select seat.tablet_id, license.id, license.app_id, license.owner, license.school_id
+    from {Seats.rows()} join {Licenses.rows()} on license.id = seat.license_id
+    where seat.tablet_id in (select id from {tablets(user)})
+    """
+}

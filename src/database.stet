@@ -74,5 +74,46 @@ pub Migrations is db.Schema {
       "cart",
       "not exists (select 1 from tablet where cart_id = cart.id and slot > cart.slots)",
     ),
+    db.step(
+      "create_license",
+      """
+        create table license (
+          id bigserial primary key,
+          app_id bigint not null references app,
+          owner text not null check (owner in ('district', 'school', 'device')),
+          school_id bigint references school,
+          tablet_id bigint references tablet on delete cascade,
+          purchased bigint not null check (purchased >= 0),
+          check ((owner = 'school') = (school_id is not null)),
+          check ((owner = 'device') = (tablet_id is not null)),
+          check (owner <> 'device' or purchased = 1),
+          unique (id, app_id));
+        create unique index one_for_district on license (app_id) where owner = 'district';
+        create unique index one_for_school on license (school_id, app_id);
+        create unique index one_for_device on license (tablet_id, app_id);
+        create table seat (
+          tablet_id bigint not null references tablet on delete cascade,
+          app_id bigint not null,
+          license_id bigint not null,
+          primary key (tablet_id, app_id),
+          foreign key (license_id, app_id) references license (id, app_id) on delete cascade);
+        create index seat_by_license on seat (license_id)
+        """,
+    ),
+    db_rules.always(
+      "seats_are_purchased",
+      "license",
+      "purchased >= (select count(*) from seat where license_id = license.id)",
+    ),
+    db_rules.always(
+      "licenses_stay_with_owner",
+      "tablet",
+      """
+        not exists (
+          select 1 from seat join license on license.id = seat.license_id
+          where seat.tablet_id = tablet.id
+            and (license.school_id <> tablet.school_id or license.tablet_id <> tablet.id))
+        """,
+    ),
   ]
 }

@@ -3,7 +3,7 @@ import keys
 import sql
 import server/scenarios
 import server/test_db
-import ./district { add_cart, add_site, add_tablet, test_keys, with_server }
+import ./district { add_app, add_cart, add_site, add_tablet, buy, test_keys, with_server }
 
 with scenarios, Keys, keys.KeyChecks = test_keys()
 
@@ -22,5 +22,26 @@ test "the database keeps each tablet in a slot of its own" {
     expect outcome("update tablet set slot = 1 where serial = 'B'").contains("one_per_slot")
     expect outcome("update tablet set slot = 4 where serial = 'B'").contains("slots_exist")
     expect outcome("update tablet set slot = 3 where serial = 'B'") == "saved"
+  })
+}
+
+test "the database keeps licenses with their owners, and within what was purchased" {
+  with_server(() => {
+    (lincoln, maple, math) = (add_site("LIN"), add_site("MAP"), add_app("Math"))
+    (here, there) = (add_cart(lincoln.classroom, 3), add_cart(maple.classroom, 3))
+    (a, b, c) = (add_tablet(here, "A"), add_tablet(here, "B"), add_tablet(there, "C"))
+    (lincolns, own) = (buy(math, :school(lincoln.id), 1), buy(math, :device(c), 1))
+
+    expect outcome("delete from seat") == "saved"
+    expect outcome("insert into seat values ({a}, {math}, {own})").contains("stay_with_owner")
+    expect outcome("insert into seat values ({c}, {math}, {lincolns})").contains("stay_with_owner")
+    expect outcome("insert into seat values ({a}, {math}, {lincolns})") == "saved"
+    expect outcome("insert into seat values ({b}, {math}, {lincolns})").contains("are_purchased")
+    expect outcome("update license set purchased = 0 where id = {lincolns}")
+      .contains("are_purchased")
+    expect outcome("""
+      update tablet set school_id = {maple.id}, cart_id = {there}, slot = 2 where id = {a}
+      """)
+      .contains("stay_with_owner")
   })
 }

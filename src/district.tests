@@ -91,3 +91,26 @@ pub fn add_tablet(cart: Int, serial: Str) -> Int {
   body = json.object().put("serial", serial).put("cart_id", cart).finish()
   created(admin().post("/tablets", body))
 }
+
+pub type Buyer = district | school(Int) | device(Int)
+
+pub fn purchase(app: Int, buyer: Buyer, seats: Int) -> Text {
+  body = json.object().put("app_id", app).put("purchased", seats)
+  match buyer {
+    :district => body.put("owner", "district").finish()
+    :school(id) => body.put("owner", "school").put("school_id", id).finish()
+    :device(id) => body.put("owner", "device").put("tablet_id", id).finish()
+  }
+}
+
+pub fn buy(app: Int, buyer: Buyer, seats: Int) -> Int {
+  created(admin().post("/licenses", purchase(app, buyer, seats)))
+}
+
+// Returns the id of each item in one of a reply's lists.
+pub fn ids_at(reply: Reply, path: Str) -> List<Int> {
+  List.filled_by(reply.int_at("{path}.size"), i => reply.int_at("{path}.{i}.id"))
+}
+
+// Returns the ids of a tablet's licenses, in the order of their apps.
+pub fn held(tablet: Int) -> List<Int> { ids_at(admin().get("/tablets/{tablet}/licenses"), "items") }

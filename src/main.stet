@@ -15,6 +15,7 @@ import ./apps
 import ./carts
 import ./classrooms
 import ./database
+import ./licenses
 import ./schools
 import ./tablets
 
@@ -25,6 +26,7 @@ fn add_routes(edit router: http.Router<Text>) {
   classrooms.add_routes(edit router)
   carts.add_routes(edit router)
   tablets.add_routes(edit router)
+  licenses.add_routes(edit router)
   router.health("/healthz", () => true)
 }
 

@@ -9,7 +9,7 @@ import server/db { Tx }
 import server/http { SignedIn }
 import server/tables
 import server/verbs
-import ./licensing { Owner }
+import ./licensing { License, Owner }
 
 // ## Callers
 
@@ -225,6 +225,14 @@ pub data LicenseRow is Json, Row {
   assigned: Size,
 }
 
+pub fn LicenseRow.license(self) -> License {
+  License { id: @id, app_id: @app_id, owner: @owner, school_id: @school_id }
+}
+
+pub fn LicenseRow.free(self) -> Size {
+  Size.of(@purchased - @assigned) else panic("the database keeps seats within what was purchased")
+}
+
 // Those that a manager may change, and the district's. `assigned` counts every school's seats.
 pub fn licenses(manager: Manager) -> sql.Rows<LicenseRow> {
   var rows = Licenses.rows()
@@ -251,7 +259,7 @@ pub fn managed_seats(manager: Manager) -> Editable<Seats> {
   Seats.rows().restrict_to("tablet_id in (select id from {tablets(manager.user)})")
 }
 
-pub data Holding is Row { tablet_id: Int, license: licensing.License }
+pub data Holding is Row { tablet_id: Int, license: License }
 
 // The licenses on the tablets that a user reaches.
 pub fn holdings(user: User) -> sql.Rows<Holding> {

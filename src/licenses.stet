@@ -90,7 +90,7 @@ fn set_purchased(manager: Manager, edit tx: Tx, id: Int, new: Purchased) {
 
 // ## Seats
 
-data Seat is Row { tablet_id: Int, app_id: Int, license_id: Int }
+pub data Seat is Row { tablet_id: Int, app_id: Int, license_id: Int }
 
 fn held_by(user: User, edit tx: Tx, tablet_id: Int) -> List<License> {
   tx.all<License>(
@@ -107,12 +107,7 @@ fn list_held(user: User, edit tx: Tx, id: Int) -> Held {
 fn assign(manager: Manager, edit tx: Tx, id: Int, license_id: Int) {
   tablet = tablets.find(manager.user, edit tx, id)
   stock = find(manager, edit tx, license_id)
-  license = License {
-    id: stock.id,
-    app_id: stock.app_id,
-    owner: stock.owner,
-    school_id: stock.school_id,
-  }
+  license = stock.license()
 
   if not license.may_be_at(tablet.school_id) {
     fail error.conflict("That license is another school's.", code: "other_school")
@@ -124,7 +119,7 @@ fn assign(manager: Manager, edit tx: Tx, id: Int, license_id: Int) {
     fail error.conflict("The tablet has another license for the app.", code: "already_licensed")
   }
 
-  if stock.assigned >= stock.purchased {
+  if stock.free() == 0 {
     fail error.conflict("Every seat is assigned.", code: "no_seats")
   }
 

@@ -13,3 +13,143 @@ pub data License is Json, Row { id: Int, app_id: Int, owner: Owner, school_id: I
 pub fn License.may_be_at(self, school_id: Int) -> Bool {
   @owner is not :school or @school_id == school_id
 }
+
+// How many seats of each license are unassigned.
+pub type FreeSeats = Map<License, Size>
+
+// What happens to one tablet's licenses in a classroom.
+pub data Plan is Json {
+  kept: List<License>,
+  released: List<License>,
+  assigned: List<License>,
+  missing_app_ids: List<Int>,
+}
+
+spec fn is_foreign(license: License, school_id: Int) -> Bool {
+  license.owner is :school and license.school_id != some(school_id)
+}
+
+spec fn seats_of(free: FreeSeats, license: License) -> Int { free.get(license) else 0 }
+
+spec fn has_app(licenses: [License], app_id: Int) -> Bool {
+  any license in licenses { license.app_id == app_id }
+}
+
+// True if no seat is left for the app that a tablet at this school could be given.
+spec fn is_sold_out(free: FreeSeats, app_id: Int, school_id: Int) -> Bool {
+  every license, seats in free {
+    seats == 0
+      or license.app_id != app_id
+      or license.owner is :device
+      or is_foreign(license, school_id)
+  }
+}
+
+// The school's own seats are used first, which leaves the district's for schools that have none.
+fn choose(free: FreeSeats, app_id: Int, school_id: Int) -> License? {
+  claim (result is none) == is_sold_out(free, app_id, school_id)
+  claim if result is some(chosen) {
+    chosen.app_id == app_id
+      and seats_of(free, chosen) > 0
+      and chosen.owner is not :device
+      and not is_foreign(chosen, school_id)
+  }
+
+  var fallback: License? = none
+  for license, seats in free {
+    if license.app_id != app_id or seats == 0 or not license.may_be_at(school_id) { continue }
+    match license.owner {
+      :school => return license
+      :district => fallback = license
+      :device => {}
+    }
+  }
+
+  fallback
+}
+
+// Plans for a tablet that holds `held` to be in a classroom that needs `app_ids`, and takes the
+// seats that it assigns out of `free`.
+fn plan_one(held: [License], school_id: Int, app_ids: [Int], edit free: FreeSeats) -> Plan {
+  // Another school's licenses stay behind, and all the others go with the tablet.
+  claim result.released == held.filter(license => is_foreign(license, school_id))
+  claim result.kept == held.filter(license => not is_foreign(license, school_id))
+
+  // It's given only seats that may be at this school, for apps that it needs and doesn't have.
+  claim every license in result.assigned {
+    license.owner is not :device
+      and not is_foreign(license, school_id)
+      and app_ids.has(license.app_id)
+      and not has_app(result.kept, license.app_id)
+  }
+
+  claim every license: License {
+    seats_of(free, license) + result.assigned.count(each => each == license)
+      == seats_of(old free, license)
+  }
+
+  // It goes without an app only if no seat is left, and the plan then says so.
+  claim every app_id in app_ids {
+    has_app(result.kept, app_id)
+      or has_app(result.assigned, app_id)
+      or result.missing_app_ids.has(app_id)
+  }
+
+  claim every app_id in result.missing_app_ids { is_sold_out(free, app_id, school_id) }
+
+  kept = held.filter(license => license.may_be_at(school_id))
+  var assigned = List<License>(), missing_app_ids = List<Int>()
+  for app_id in app_ids {
+    if kept.any(license => license.app_id == app_id) { continue }
+    if assigned.any(license => license.app_id == app_id) { continue }
+    if choose(free, app_id, school_id) is some(license) {
+      free[license] -= 1
+      assigned.push(license)
+    } else {
+      missing_app_ids.push(app_id)
+    }
+  }
+
+  released = held.filter(license => not license.may_be_at(school_id))
+  Plan { kept, released, assigned, missing_app_ids }
+}
+
+// Returns a plan for each tablet, given what each holds. If seats run short, earlier ones get them.
+pub fn plan(
+  tablets: [List<License>],
+  school_id: Int,
+  app_ids: [Int],
+  free: FreeSeats,
+) -> List<Plan> {
+  claim result.size == tablets.size
+
+  // No tablet ends up with another school's license.
+  claim every each in result {
+    every license in each.kept + each.assigned { not is_foreign(license, school_id) }
+  }
+
+  // No tablet loses a license that may go with it.
+  claim every i in 0..tablets.size {
+    every license in tablets[i] {
+      is_foreign(license, school_id) or result[i].kept.has(license)
+    }
+  }
+
+  // Each needed app is on the tablet, or is reported as missing.
+  claim every each in result {
+    every app_id in app_ids {
+      has_app(each.kept, app_id)
+        or has_app(each.assigned, app_id)
+        or each.missing_app_ids.has(app_id)
+    }
+  }
+
+  // Together they're given no more seats than were free.
+  claim every license: License {
+    result.sum(each => each.assigned.count(given => given == license)) <= seats_of(free, license)
+  }
+
+  var left = copy free, plans = List<Plan>()
+  for held in tablets { plans.push(plan_one(held, school_id, app_ids, edit left)) }
+  plans
+}

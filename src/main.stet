@@ -16,6 +16,7 @@ import ./carts
 import ./classrooms
 import ./database
 import ./licenses
+import ./provisioning
 import ./schools
 import ./tablets
 
@@ -27,6 +28,7 @@ fn add_routes(edit router: http.Router<Text>) {
   carts.add_routes(edit router)
   tablets.add_routes(edit router)
   licenses.add_routes(edit router)
+  provisioning.add_routes(edit router)
   router.health("/healthz", () => true)
 }
 

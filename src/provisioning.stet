@@ -1,0 +1,96 @@
+// Licensing many tablets at once, for the apps that their classroom needs.
+import json { Json }
+import server/db { Tx }
+import server/http
+import server/verbs { Verbs }
+import ./access { Holding, LicenseRow, Manager }
+import ./carts
+import ./classrooms { Classroom }
+import ./licenses { Seat }
+import ./licensing { FreeSeats, License, Plan }
+
+pub fn add_routes(edit router: http.Router<Text>) {
+  router.change("POST /carts/:id/assign-licenses", assign_needed)
+  router.change("POST /carts/:id/release-unneeded-licenses", release_unneeded)
+}
+
+pub data TabletPlan is Json { tablet_id: Int, licenses: Plan }
+
+// Plans for these tablets to be in the classroom, in the same order. `holdings` is what they hold.
+pub fn plan(
+  manager: Manager,
+  edit tx: Tx,
+  tablet_ids: [Int],
+  holdings: [Holding],
+  classroom: Classroom,
+) -> List<TabletPlan> {
+  app_ids = classrooms.needs(manager.user, edit tx, classroom.id).apps.map(app => app.id)
+  held =
+    tablet_ids.map(id => holdings.filter(each => each.tablet_id == id).map(each => each.license))
+  free = free_seats(manager, edit tx, classroom.school_id, app_ids)
+  plans = licensing.plan(held, classroom.school_id, app_ids, free)
+  List.filled_by(tablet_ids.size, i => TabletPlan { tablet_id: tablet_ids[i], licenses: plans[i] })
+}
+
+fn free_seats(manager: Manager, edit tx: Tx, school_id: Int, app_ids: [Int]) -> FreeSeats {
+  stock = tx.all<LicenseRow>("""
+    select * from {access.licenses(manager)}
+    where app_id = any({app_ids}) and (owner = 'district' or school_id = {school_id})
+    """)
+  Map.of(stock, each => (each.license(), each.free()))
+}
+
+// The tablets have to be in the manager's reach by now.
+pub fn save(manager: Manager, edit tx: Tx, plans: [TabletPlan]) {
+  var released = List<Seat>(), assigned = List<Seat>()
+  for plan in plans {
+    for license in plan.licenses.released { released.push(seat(plan.tablet_id, license)) }
+    for license in plan.licenses.assigned { assigned.push(seat(plan.tablet_id, license)) }
+  }
+
+  seats = access.managed_seats(manager)
+  tx.execute("""
+    delete from {seats} where (tablet_id, app_id) in (select * from unnest(
+      {released.map(each => each.tablet_id)}::bigint[], {released.map(each => each.app_id)}::bigint[]))
+    """)
+  _ = tx.insert_all(seats, assigned)
+}
+
+fn seat(tablet_id: Int, license: License) -> Seat {
+  Seat { tablet_id, app_id: license.app_id, license_id: license.id }
+}
+
+data Assigned is Json { assigned: Size, still_missing: Size }
+
+// Fills the gaps in a cart, as after a purchase or a change to its classroom's apps.
+fn assign_needed(manager: Manager, edit tx: Tx, id: Int) -> Assigned {
+  user = manager.user
+  classroom = classrooms.find(user, edit tx, carts.find(user, edit tx, id).classroom_id)
+  ids = tx.all<Int>("select id from {access.tablets(user)} where cart_id = {id} order by slot")
+  holdings = tx.all<Holding>("select * from {access.holdings(user)} where tablet_id = any({ids})")
+  plans = plan(manager, edit tx, ids, holdings, classroom)
+  save(manager, edit tx, plans)
+  Assigned {
+    assigned: plans.sum(each => each.licenses.assigned.size),
+    still_missing: plans.sum(each => each.licenses.missing_app_ids.size),
+  }
+}
+
+data Released is Json { released: Size }
+
+// Frees the seats that a cart's tablets hold for apps which its classroom doesn't need.
+fn release_unneeded(manager: Manager, edit tx: Tx, id: Int) -> Released {
+  user = manager.user
+  cart = carts.find(user, edit tx, id)
+  released = tx.execute_and_count("""
+    delete from {access.managed_seats(manager)}
+    where tablet_id in (select tablet.id from {access.tablets(user)} where tablet.cart_id = {id})
+      and app_id not in (
+        select needed_app.app_id from {access.needed_apps(user)}
+        where needed_app.classroom_id = {cart.classroom_id})
+      and not exists (
+        select 1 from {access.managed_licenses(manager)}
+        where license.id = seat.license_id and license.owner = 'device')
+    """)
+  Released { released }
+}

@@ -269,3 +269,63 @@ pub fn holdings(user: User) -> sql.Rows<Holding> {
     where seat.tablet_id in (select id from {tablets(user)})
     """
 }
+
+// ## Students
+
+pub type Students {}
+
+Students is tables.Shared {
+  name = "student"
+  fixed = ["school_id"]
+}
+
+fn students_in_reach(user: User) -> Editable<Students> {
+  Students.rows().restrict_to("classroom_id in (select id from {classrooms(user)})")
+}
+
+pub fn students(user: User) -> sql.Rows<Students> { students_in_reach(user).read_only() }
+
+pub fn managed_students(manager: Manager) -> Editable<Students> { students_in_reach(manager.user) }
+
+pub type Assignments {}
+
+Assignments is tables.Shared {
+  name = "assignment"
+  fixed = ["tablet_id", "student_id", "school_id"]
+}
+
+// An admin reaches all of a tablet's past. A school reaches only what it has recorded itself since
+// the tablet last arrived.
+fn assignments_in_reach(user: User) -> Editable<Assignments> {
+  school_id = user.school_id() else return Assignments.rows()
+  Assignments.rows().restrict_to(
+    "school_id = {school_id} and not is_sealed and tablet_id in (select id from {tablets(user)})"
+  )
+}
+
+pub fn open_assignments(user: User) -> Editable<Assignments> {
+  assignments_in_reach(user).where("ended_at is null")
+}
+
+pub data Usage is Json, Row {
+  id: Int,
+  tablet_id: Int,
+  student_id: Int,
+  student_name: Text,
+  started_at: Moment,
+  ended_at: Moment?,
+}
+
+// Who has had each tablet. A teacher sees only who has it now.
+pub fn usage(user: User) -> sql.Rows<Usage> {
+  rows = if user.reach is :own_classrooms(_) {
+    open_assignments(user)
+  } else {
+    assignments_in_reach(user)
+  }
+
+  """
+    select assignment.id, tablet_id, student_id, student.name as student_name, started_at, ended_at
+    from {rows} join {Students.rows()} on student.id = assignment.student_id
+    """
+}

@@ -115,5 +115,42 @@ pub Migrations is db.Schema {
             and (license.school_id <> tablet.school_id or license.tablet_id <> tablet.id))
         """,
     ),
+    // An assignment is sealed when its tablet leaves the school. Then only an admin can see it.
+    db.step(
+      "create_student",
+      """
+        create table student (
+          id bigserial primary key,
+          name text not null,
+          school_id bigint not null,
+          classroom_id bigint not null,
+          foreign key (school_id, classroom_id) references classroom (school_id, id),
+          unique (school_id, id));
+        create index student_by_classroom on student (classroom_id);
+        create table assignment (
+          id bigserial primary key,
+          tablet_id bigint not null references tablet on delete cascade,
+          student_id bigint not null,
+          school_id bigint not null,
+          started_at timestamptz not null default now(),
+          ended_at timestamptz,
+          is_sealed boolean not null default false,
+          foreign key (school_id, student_id) references student (school_id, id) on delete cascade,
+          check (ended_at is not null or not is_sealed));
+        create index assignment_by_tablet on assignment (tablet_id, id);
+        create index assignment_by_student on assignment (student_id);
+        create unique index assigned_once on assignment (tablet_id, student_id) where ended_at is null
+        """,
+    ),
+    db_rules.always(
+      "students_stay_behind",
+      "tablet",
+      """
+        not exists (
+          select 1 from assignment
+          where tablet_id = tablet.id and not is_sealed and school_id <> tablet.school_id)
+        """,
+    ),
+    db_rules.on_update("seals_are_final", "assignment", "new.is_sealed or not old.is_sealed"),
   ]
 }

@@ -3,7 +3,9 @@ import keys
 import sql
 import server/scenarios
 import server/test_db
-import ./district { add_app, add_cart, add_site, add_tablet, buy, test_keys, with_server }
+import ./district {
+  add_app, add_cart, add_site, add_student, add_tablet, buy, lend, test_keys, with_server,
+}
 
 with scenarios, Keys, keys.KeyChecks = test_keys()
 
@@ -43,5 +45,19 @@ test "the database keeps licenses with their owners, and within what was purchas
       update tablet set school_id = {maple.id}, cart_id = {there}, slot = 2 where id = {a}
       """)
       .contains("stay_with_owner")
+  })
+}
+
+test "the database lets a tablet change schools only once its assignments are sealed, for good" {
+  with_server(() => {
+    (lincoln, maple) = (add_site("LIN"), add_site("MAP"))
+    lend(add_tablet(add_cart(lincoln.classroom, 1), "A"), add_student(lincoln.classroom, "Ann"))
+    move: Sql = "update tablet set school_id = {maple.id}, cart_id = {add_cart(maple.classroom, 1)}"
+
+    expect outcome("update assignment set ended_at = now()") == "saved"
+    expect outcome(move).contains("students_stay_behind")
+    expect outcome("update assignment set is_sealed = true") == "saved"
+    expect outcome("update assignment set is_sealed = false").contains("seals_are_final")
+    expect outcome(move) == "saved"
   })
 }

@@ -114,3 +114,24 @@ pub fn ids_at(reply: Reply, path: Str) -> List<Int> {
 
 // Returns the ids of a tablet's licenses, in the order of their apps.
 pub fn held(tablet: Int) -> List<Int> { ids_at(admin().get("/tablets/{tablet}/licenses"), "items") }
+
+pub fn add_student(classroom: Int, name: Str) -> Int {
+  body = json.object().put("name", name).put("classroom_id", classroom).finish()
+  created(admin().post("/students", body))
+}
+
+pub fn lend(tablet: Int, student: Int) {
+  expect admin().put("/tablets/{tablet}/students/{student}", "").status() == 204
+}
+
+// Returns the students that a client is shown for a tablet, as in ["Ann (ended)", "Bo"].
+pub fn users_of(client: TestClient, tablet: Int) -> List<Text> {
+  listed = json.parse(client.get("/tablets/{tablet}/students").body)
+  var names = List<Text>()
+  for item in listed.at("items").items() {
+    name = item.at("student_name").text()
+    names.push(if item.at("ended_at").opt_text() is none { "{name}" } else { "{name} (ended)" })
+  }
+
+  names
+}

@@ -18,6 +18,7 @@ import ./database
 import ./licenses
 import ./provisioning
 import ./schools
+import ./students
 import ./tablets
 
 fn add_routes(edit router: http.Router<Text>) {
@@ -29,6 +30,7 @@ fn add_routes(edit router: http.Router<Text>) {
   tablets.add_routes(edit router)
   licenses.add_routes(edit router)
   provisioning.add_routes(edit router)
+  students.add_routes(edit router)
   router.health("/healthz", () => true)
 }
 

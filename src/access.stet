@@ -101,6 +101,13 @@ fn User.school_id(self) -> Int? {
 
 pub type Editable<T> = sql.Writable<T, sql.Everyone>
 
+pub type District {}
+District is tables.Shared { name = "district" }
+
+pub fn district() -> sql.Rows<District> { District.rows().read_only() }
+
+pub fn managed_district(_: Admin) -> Editable<District> { District.rows() }
+
 pub type Schools {}
 
 Schools is tables.Shared {
@@ -108,13 +115,19 @@ Schools is tables.Shared {
   fixed = ["code"]
 }
 
-// Everyone's, since a technician has to choose where to send tablets.
-pub fn school_directory() -> sql.Rows<Schools> { Schools.rows().read_only() }
+pub data School is Json, Row { id: Int, code: Text, name: Text }
 
-pub fn managed_schools(manager: Manager) -> Editable<Schools> {
-  school_id = manager.user.school_id() else return Schools.rows()
+// Every school is listed, since a technician has to choose where to send tablets.
+pub fn school_directory() -> sql.Rows<School> { "select id, code, name from {Schools.rows()}" }
+
+fn schools_in_reach(user: User) -> Editable<Schools> {
+  school_id = user.school_id() else return Schools.rows()
   Schools.rows().restrict_to("id = {school_id}")
 }
+
+pub fn schools(user: User) -> sql.Rows<Schools> { schools_in_reach(user).read_only() }
+
+pub fn managed_schools(manager: Manager) -> Editable<Schools> { schools_in_reach(manager.user) }
 
 pub type Accounts {}
 

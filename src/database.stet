@@ -152,5 +152,24 @@ pub Migrations is db.Schema {
         """,
     ),
     db_rules.on_update("seals_are_final", "assignment", "new.is_sealed or not old.is_sealed"),
+    db.step(
+      "add_settings",
+      """
+        create table district (
+          id bigint primary key check (id = 1),
+          settings jsonb not null default '\{}');
+        insert into district (id) values (1);
+        alter table school add settings jsonb not null default '\{}';
+        alter table classroom add settings jsonb not null default '\{}';
+        alter table tablet
+          add local_settings jsonb not null default '\{}',
+          add device_settings jsonb not null default '\{}'
+        """,
+    ),
+    db_rules.on_update(
+      "local_settings_stay_behind",
+      "tablet",
+      "new.school_id = old.school_id or new.local_settings = '\{}'",
+    ),
   ]
 }

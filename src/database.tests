@@ -61,3 +61,16 @@ test "the database lets a tablet change schools only once its assignments are se
     expect outcome(move) == "saved"
   })
 }
+
+test "the database lets a tablet change schools only without its local settings" {
+  with_server(() => {
+    (lincoln, maple) = (add_site("LIN"), add_site("MAP"))
+    tablet = add_tablet(add_cart(lincoln.classroom, 1), "A")
+    move: Sql = "update tablet set school_id = {maple.id}, cart_id = {add_cart(maple.classroom, 1)}"
+
+    district.configure("/tablets/{tablet}/settings/local", `{"lock_screen":"Ann's tablet"}`)
+    expect outcome(move).contains("local_settings_stay_behind")
+    district.configure("/tablets/{tablet}/settings/local", `{}`)
+    expect outcome(move) == "saved"
+  })
+}

@@ -135,3 +135,15 @@ pub fn users_of(client: TestClient, tablet: Int) -> List<Text> {
 
   names
 }
+
+// Replaces the layer of settings at `path` with a JSON object.
+pub fn configure(path: Str, settings: Str) {
+  expect admin().put(path, "\{\"settings\":{settings}}").status() == 204
+}
+
+// Returns the settings that apply to a tablet, as in "filter=strict wifi=Lincoln".
+pub fn effective(client: TestClient, tablet: Int) -> Text {
+  settings =
+    json.decode<Map<Text, Text>>(client.get("/tablets/{tablet}/settings").json_at("effective"))
+  settings.map((key, value) => "{key}={value}").sorted().join(" ")
+}

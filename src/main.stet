@@ -14,6 +14,7 @@ import ./accounts
 import ./apps
 import ./carts
 import ./classrooms
+import ./configuration
 import ./database
 import ./licenses
 import ./provisioning
@@ -31,6 +32,7 @@ fn add_routes(edit router: http.Router<Text>) {
   licenses.add_routes(edit router)
   provisioning.add_routes(edit router)
   students.add_routes(edit router)
+  configuration.add_routes(edit router)
   router.health("/healthz", () => true)
 }
 
@@ -44,7 +46,7 @@ pub fn main() {
     fail config.invalid("ADMIN_TOKEN", "it's under 16 bytes, so it could be guessed")
   }
 
-  http_config = http.Config { max_body: 65_536 }
+  http_config = http.Config { max_body: 512 << 10 }
 
   // Check the settings first, since a migration can't be undone.
   http_config.validate(host)

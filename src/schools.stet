@@ -1,19 +1,16 @@
 // The district's schools.
 import error
 import json { Json }
-import sql { Row }
 import server/db { Page, Tx }
 import server/http { Created }
 import server/verbs { Verbs }
-import ./access { Admin, User }
+import ./access { Admin, School, User }
 import ./api { Added, Code, Name, Paging }
 
 pub fn add_routes(edit router: http.Router<Text>) {
   router.query("GET /schools", list_schools)
   router.change("POST /schools", create_school)
 }
-
-pub data School is Json, Row { id: Int, code: Text, name: Text }
 
 pub fn find(edit tx: Tx, id: Int) -> School {
   tx.find<School>(access.school_directory(), id)

@@ -8,12 +8,14 @@ import server/verbs { Verbs }
 import ./access { Manager, User }
 import ./api { Added, Code, Paging }
 import ./apps { App }
+import ./checklist { Needs }
+import ./layers { Key }
 
 pub fn add_routes(edit router: http.Router<Text>) {
   router.query("GET /classrooms", list_classrooms)
   router.change("POST /classrooms", create_classroom)
   router.change("PUT /classrooms/:id/teacher", set_teacher)
-  router.query("GET /classrooms/:id/needs", show_needs)
+  router.query("GET /classrooms/:id/needs", needs)
   router.change("PUT /classrooms/:id/needs", set_needs)
 }
 
@@ -57,30 +59,36 @@ fn set_teacher(manager: Manager, edit tx: Tx, id: Int, new: Teaching) {
 
 // ## Needs
 
-// What each of a classroom's tablets has to have.
-pub data Needs is Json { apps: List<App> }
+data OtherNeeds is Row { id: Int, needed_settings: List<Key>, needs_student: Bool }
 
-pub fn needs(user: User, edit tx: Tx, classroom_id: Int) -> Needs {
+// Fails with 404 unless the user reaches the classroom.
+pub fn needs(user: User, edit tx: Tx, id: Int) -> Needs {
+  other = error.found(tx.find<OtherNeeds>(access.classrooms(user), id))
   Needs {
     apps: tx.all<App>("""
       select app.id, app.name
       from {access.needed_apps(user)} join {access.app_catalog()} on app.id = needed_app.app_id
-      where classroom_id = {classroom_id} order by app.id
+      where classroom_id = {id} order by app.id
       """),
+    settings: other.needed_settings,
+    student: other.needs_student,
   }
 }
 
-fn show_needs(user: User, edit tx: Tx, id: Int) -> Needs {
-  needs(user, edit tx, find(user, edit tx, id).id)
-}
-
 type AppIds = List<Int> where it.size <= 200
-data NewNeeds is Json { app_ids: AppIds }
+type SettingKeys = List<Key> where it.size <= 100
+data NewNeeds is Json { app_ids: AppIds, settings: SettingKeys = [], student: Bool = false }
 data NeededApp is Row { classroom_id: Int, app_id: Int }
 
 fn set_needs(manager: Manager, edit tx: Tx, id: Int, new: NewNeeds) {
   _ = find(manager.user, edit tx, id)
   apps.check_exist(edit tx, new.app_ids)
+
+  tx.must_change("""
+    update {access.managed_classrooms(manager)}
+    set needed_settings = {Set.of(new.settings).keys()}::text[], needs_student = {new.student}
+    where id = {id}
+    """)
 
   needed = access.managed_needed_apps(manager)
   tx.execute("delete from {needed} where classroom_id = {id}")

@@ -171,5 +171,13 @@ pub Migrations is db.Schema {
       "tablet",
       "new.school_id = old.school_id or new.local_settings = '\{}'",
     ),
+    db.step(
+      "add_classroom_needs",
+      """
+        alter table classroom
+          add needed_settings text[] not null default '\{}',
+          add needs_student boolean not null default false
+        """,
+    ),
   ]
 }

@@ -18,6 +18,7 @@ import ./configuration
 import ./database
 import ./licenses
 import ./provisioning
+import ./readiness
 import ./schools
 import ./students
 import ./tablets
@@ -33,6 +34,7 @@ fn add_routes(edit router: http.Router<Text>) {
   provisioning.add_routes(edit router)
   students.add_routes(edit router)
   configuration.add_routes(edit router)
+  readiness.add_routes(edit router)
   router.health("/healthz", () => true)
 }
 

@@ -1,0 +1,39 @@
+// Whether a tablet is ready for its classroom.
+import json { Json }
+import ./apps { App }
+import ./layers { Key, Settings }
+
+// What a classroom needs of each tablet, or the part of that which one tablet lacks.
+pub data Needs is Json { apps: List<App>, settings: List<Key>, student: Bool }
+
+pub data Equipment { app_ids: List<Int>, settings: Settings, has_student: Bool }
+
+pub data Verdict is Json { is_ready: Bool, lacks: Needs }
+
+pub fn judge(needs: Needs, tablet: Equipment) -> Verdict {
+  // It's ready exactly when it has everything.
+  claim result.is_ready
+    == (needs.apps.all(app => tablet.app_ids.has(app.id))
+      and needs.settings.all(key => tablet.settings.has(key))
+      and (tablet.has_student or not needs.student))
+
+  // All that it lacks is listed, and nothing else.
+  claim every app: App {
+    result.lacks.apps.has(app) == (needs.apps.has(app) and not tablet.app_ids.has(app.id))
+  }
+
+  claim every key: Key {
+    result.lacks.settings.has(key) == (needs.settings.has(key) and not tablet.settings.has(key))
+  }
+
+  claim result.lacks.student == (needs.student and not tablet.has_student)
+
+  lacks = Needs {
+    apps: needs.apps.filter(app => not tablet.app_ids.has(app.id)),
+    settings: needs.settings.filter(key => not tablet.settings.has(key)),
+    student: needs.student and not tablet.has_student,
+  }
+
+  is_ready = lacks.apps.is_empty() and lacks.settings.is_empty() and not lacks.student
+  Verdict { is_ready, lacks }
+}

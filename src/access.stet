@@ -11,6 +11,8 @@ import server/tables
 import server/verbs
 import ./licensing { License, Owner }
 
+part access_transfers
+
 // ## Callers
 
 pub type Role = teacher | technician | admin
@@ -48,6 +50,7 @@ pub check User { pub readonly id: Int, reach: Reach }
 pub check Manager { pub readonly user: User }
 
 pub check Admin { pub readonly manager: Manager }
+pub check Technician { pub readonly manager: Manager }
 
 data Position is Row { id: Int, role: Role, school_id: Int? }
 
@@ -86,6 +89,16 @@ pub Admin is verbs.Caller<Text> {
     user = look_up(edit tx, by)
     if user.reach is not :district { fail error.forbidden("Only an admin can do this.") }
     Admin { manager: Manager { user } }
+  }
+}
+
+pub Technician is verbs.Caller<Text> {
+  checks = ["not a teacher", "not an admin"]
+
+  fn admit(take by: SignedIn<Text>, _: (), edit tx: Tx) -> Technician {
+    user = look_up(edit tx, by)
+    if user.reach is not :school(_) { fail error.forbidden("Only a technician can do this.") }
+    Technician { manager: Manager { user } }
   }
 }
 

@@ -8,7 +8,7 @@ import server/row
 import server/verbs { Verbs }
 import ./access { Manager, User }
 import ./api { Added, Paging }
-import ./classrooms { Classroom }
+import ./classrooms
 import ./placement { Slot }
 
 pub fn add_routes(edit router: http.Router<Text>) {
@@ -16,13 +16,27 @@ pub fn add_routes(edit router: http.Router<Text>) {
   router.change("POST /carts", create_cart)
 }
 
-pub data Cart is Json, Row { id: Int, school_id: Int, classroom_id: Int, slots: Slot }
+pub data Cart is Json, Row {
+  id: Int,
+  school_id: Int,
+  classroom_id: Int,
+  slots: Slot,
+  transfer_id: Int?,  // The pending transfer that the whole cart is in
+}
+
+pub fn Cart.check_not_leaving(self) {
+  if @transfer_id is some(id) {
+    fail error.conflict("Cart {@id} is in transfer {id}.", code: "in_transfer")
+  }
+}
 
 pub fn find(user: User, edit tx: Tx, id: Int) -> Cart {
   tx.find<Cart>(access.carts(user), id) else fail error.not_found("There's no such cart.")
 }
 
+// It fails for a cart that's on offer, so that a school is sent just what it was offered.
 pub fn free_slots(manager: Manager, edit tx: Tx, cart: Cart) -> List<Slot> {
+  cart.check_not_leaving()
   taken = tx.all<Slot>("select slot from {access.tablets(manager.user)} where cart_id = {cart.id}")
   placement.free_slots(cart.slots, taken)
 }

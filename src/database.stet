@@ -179,5 +179,34 @@ pub Migrations is db.Schema {
           add needs_student boolean not null default false
         """,
     ),
+    // A cart's or a tablet's transfer_id is set while that transfer is pending, so it's in at most
+    // one. transfer_item is the lasting record of what was offered.
+    db.step(
+      "create_transfer",
+      """
+        create table transfer (
+          id bigserial primary key,
+          from_school_id bigint not null references school,
+          to_school_id bigint not null references school,
+          cart_id bigint references cart,
+          status text not null default 'pending'
+            check (status in ('pending', 'accepted', 'declined', 'canceled')),
+          offered_by bigint not null references account,
+          offered_at timestamptz not null default now(),
+          decided_by bigint references account,
+          decided_at timestamptz);
+        create index transfer_by_sender on transfer (from_school_id, id);
+        create index transfer_by_receiver on transfer (to_school_id, id);
+        create table transfer_item (
+          transfer_id bigint not null references transfer,
+          tablet_id bigint not null references tablet on delete cascade,
+          primary key (transfer_id, tablet_id));
+        create index item_by_tablet on transfer_item (tablet_id);
+        alter table cart add transfer_id bigint unique references transfer;
+        alter table tablet add transfer_id bigint references transfer;
+        create index tablet_by_transfer on tablet (transfer_id)
+        """,
+    ),
+    db_rules.on_update("transfers_end_once", "transfer", "old.status = 'pending'"),
   ]
 }

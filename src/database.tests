@@ -74,3 +74,12 @@ test "the database lets a tablet change schools only without its local settings"
     expect outcome(move) == "saved"
   })
 }
+
+test "the database lets a transfer end only once" {
+  with_server(() => {
+    lincoln = add_site("LIN")
+    _ = district.offer_cart(lincoln.technician, add_cart(lincoln.classroom, 1), lincoln.id)
+    expect outcome("update transfer set status = 'canceled'") == "saved"
+    expect outcome("update transfer set status = 'accepted'").contains("transfers_end_once")
+  })
+}

@@ -147,3 +147,17 @@ pub fn effective(client: TestClient, tablet: Int) -> Text {
     json.decode<Map<Text, Text>>(client.get("/tablets/{tablet}/settings").json_at("effective"))
   settings.map((key, value) => "{key}={value}").sorted().join(" ")
 }
+
+pub fn offer_cart(client: TestClient, cart: Int, to_school: Int) -> Reply {
+  client.post(
+    "/transfers",
+    json.object().put("to_school_id", to_school).put("cart_id", cart).finish(),
+  )
+}
+
+pub fn offer_tablets(client: TestClient, ids: [Int], to_school: Int) -> Reply {
+  client.post(
+    "/transfers",
+    json.object().put("to_school_id", to_school).put("tablet_ids", ids).finish(),
+  )
+}

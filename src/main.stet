@@ -22,6 +22,7 @@ import ./readiness
 import ./schools
 import ./students
 import ./tablets
+import ./transfers
 
 fn add_routes(edit router: http.Router<Text>) {
   schools.add_routes(edit router)
@@ -35,6 +36,7 @@ fn add_routes(edit router: http.Router<Text>) {
   students.add_routes(edit router)
   configuration.add_routes(edit router)
   readiness.add_routes(edit router)
+  transfers.add_routes(edit router)
   router.health("/healthz", () => true)
 }
 

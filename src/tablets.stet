@@ -26,6 +26,13 @@ pub data Tablet is Json, Row {
   school_id: Int,
   cart_id: Int,
   slot: Slot,
+  transfer_id: Int?,  // The pending transfer that it's in
+}
+
+pub fn Tablet.check_not_leaving(self) {
+  if @transfer_id is some(id) {
+    fail error.conflict("Tablet {@id} is in transfer {id}.", code: "in_transfer")
+  }
 }
 
 pub fn find(user: User, edit tx: Tx, id: Int) -> Tablet {
@@ -72,5 +79,6 @@ fn register(manager: Manager, edit tx: Tx, new: NewTablet) -> Created<Added> {
 
 // This also erases what other schools recorded about the tablet, so it's for an admin.
 fn retire(admin: Admin, edit tx: Tx, id: Int) {
+  find(admin.manager.user, edit tx, id).check_not_leaving()
   tx.must_change("delete from {access.managed_tablets(admin.manager)} where id = {id}")
 }

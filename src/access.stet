@@ -7,9 +7,11 @@ import sql { Row }
 import server/auth
 import server/db { Tx }
 import server/http { SignedIn }
+import server/row_ids
 import server/tables
 import server/verbs
 import ./licensing { License, Owner }
+import ./placement { Slot }
 
 part access_transfers
 
@@ -221,6 +223,12 @@ Tablets is tables.Shared {
   fixed = ["serial"]
 }
 
+// So that a reply which names a tablet isn't repeated once it has been retired.
+pub Tablets is row_ids.Table {
+  Key = Int
+  fn column() -> row_ids.Column { Tablets.whole().ids_in("id") }
+}
+
 fn tablets_in_reach(user: User) -> Editable<Tablets> {
   Tablets.rows().restrict_to("cart_id in (select id from {carts(user)})")
 }
@@ -288,11 +296,13 @@ pub fn managed_seats(manager: Manager) -> Editable<Seats> {
 pub data Holding is Row { tablet_id: Int, license: License }
 
 // The licenses on the tablets that a user reaches.
-pub fn holdings(user: User) -> sql.Rows<Holding> {
+pub fn holdings(user: User) -> sql.Rows<Holding> { holdings_of(tablets(user)) }
+
+fn holdings_of(holders: sql.Rows<Tablets>) -> sql.Rows<Holding> {
   """
     select seat.tablet_id, license.id, license.app_id, license.owner, license.school_id
     from {Seats.rows()} join {Licenses.rows()} on license.id = seat.license_id
-    where seat.tablet_id in (select id from {tablets(user)})
+    where seat.tablet_id in (select id from {holders})
     """
 }
 

@@ -106,3 +106,54 @@ pub fn decide(held: Pending, status: Status) -> sql.Statement {
     where id = {held.transfer.id}
     """
 }
+
+// ## Receiving
+// The receiver gets narrow rows and whole statements, so that it can't read what the sender has
+// recorded about the tablets.
+
+pub fn Incoming.changes_school(self) -> Bool {
+  @pending.transfer.from_school_id != @pending.transfer.to_school_id
+}
+
+fn Incoming.tablets(self) -> Editable<Tablets> {
+  Tablets.rows().where("transfer_id = {@pending.transfer.id}")
+}
+
+pub data IncomingTablet is Row { id: Int, serial: Text, cart_id: Int, slot: Slot }
+
+pub fn incoming_tablets(offer: Incoming) -> sql.Rows<IncomingTablet> {
+  "select id, serial, cart_id, slot from {offer.tablets()}"
+}
+
+pub fn incoming_holdings(offer: Incoming) -> sql.Rows<Holding> {
+  holdings_of(offer.tablets().read_only())
+}
+
+pub fn seal_assignments(offer: Incoming) -> sql.Statement {
+  """
+    update {Assignments.rows()} set ended_at = coalesce(ended_at, now()), is_sealed = true
+    where not is_sealed and tablet_id in (select tablet.id from {offer.tablets()})
+    """
+}
+
+pub fn clear_local_settings(offer: Incoming) -> sql.Statement {
+  "update {offer.tablets()} set local_settings = '\{}'"
+}
+
+// It changes nothing if the tablets come without their cart.
+pub fn move_cart(offer: Incoming, classroom_id: Int) -> sql.Statement {
+  transfer = offer.pending.transfer
+  """
+    update {Carts.rows()} set school_id = {transfer.to_school_id}, classroom_id = {classroom_id}
+    where transfer_id = {transfer.id}
+    """
+}
+
+pub fn move_tablet(offer: Incoming, id: Int, cart_id: Int, slot: Slot, name: Str) -> sql.Statement {
+  """
+    update {offer.tablets()}
+    set school_id = {offer.pending.transfer.to_school_id}, cart_id = {cart_id}, slot = {slot},
+      name = {name}
+    where id = {id}
+    """
+}

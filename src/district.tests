@@ -161,3 +161,11 @@ pub fn offer_tablets(client: TestClient, ids: [Int], to_school: Int) -> Reply {
     json.object().put("to_school_id", to_school).put("tablet_ids", ids).finish(),
   )
 }
+
+pub fn accept_cart(client: TestClient, transfer: Int, classroom: Int) -> Reply {
+  client.post("/transfers/{transfer}/accept", with_id("classroom_id", classroom))
+}
+
+pub fn accept_tablets(client: TestClient, transfer: Int, cart: Int) -> Reply {
+  client.post("/transfers/{transfer}/accept", with_id("cart_id", cart))
+}

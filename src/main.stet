@@ -12,6 +12,7 @@ import server/http
 import ./access
 import ./accounts
 import ./apps
+import ./arrivals
 import ./carts
 import ./classrooms
 import ./configuration
@@ -37,6 +38,7 @@ fn add_routes(edit router: http.Router<Text>) {
   configuration.add_routes(edit router)
   readiness.add_routes(edit router)
   transfers.add_routes(edit router)
+  arrivals.add_routes(edit router)
   router.health("/healthz", () => true)
 }
 

@@ -17,6 +17,7 @@ pub fn add_routes(edit router: http.Router<Text>) {
   router.query("GET /licenses/:id", find)
   router.change("POST /licenses", create_license)
   router.change("PATCH /licenses/:id", set_purchased)
+  router.change("DELETE /licenses/:id", remove_license)
   router.query("GET /tablets/:id/licenses", list_held)
   router.change("PUT /tablets/:id/licenses/:license_id", assign)
   router.change("DELETE /tablets/:id/licenses/:license_id", release)
@@ -73,19 +74,35 @@ fn check_purchased(owner: Owner, purchased: Size) {
   error.check(owner is not :device or purchased == 1, "A device's license has exactly one seat.")
 }
 
+fn find_to_change(manager: Manager, edit tx: Tx, id: Int) -> LicenseRow {
+  license = find(manager, edit tx, id)
+  _ = tx.find<Added>(access.managed_licenses(manager), id)
+    else fail error.forbidden("Only an admin changes the district's licenses.")
+  license
+}
+
+fn check_covers_assigned(license: LicenseRow, purchased: Size) {
+  if purchased < license.assigned {
+    fail error.conflict("{license.assigned} seats are assigned.", code: "seats_in_use")
+  }
+}
+
 data Purchased is Json { purchased: Size }
 
 fn set_purchased(manager: Manager, edit tx: Tx, id: Int, new: Purchased) {
-  license = find(manager, edit tx, id)
-  owned = access.managed_licenses(manager)
-  _ = tx.find<Added>(owned, id)
-    else fail error.forbidden("Only an admin changes the district's licenses.")
+  license = find_to_change(manager, edit tx, id)
   check_purchased(license.owner, new.purchased)
-  if new.purchased < license.assigned {
-    fail error.conflict("{license.assigned} seats are assigned.", code: "seats_in_use")
-  }
+  check_covers_assigned(license, new.purchased)
+  tx.must_change(
+    "update {access.managed_licenses(manager)} set purchased = {new.purchased} where id = {id}"
+  )
+}
 
-  tx.must_change("update {owned} set purchased = {new.purchased} where id = {id}")
+// A device's one seat can't be released, so it goes with its license.
+fn remove_license(manager: Manager, edit tx: Tx, id: Int) {
+  license = find_to_change(manager, edit tx, id)
+  if license.owner is not :device { check_covers_assigned(license, 0) }
+  tx.must_change("delete from {access.managed_licenses(manager)} where id = {id}")
 }
 
 // ## Seats

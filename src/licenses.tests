@@ -76,3 +76,18 @@ test "when three schools ask for the district's last seat at once, one gets it" 
     expect statuses.sorted() == [204, 409, 409]
   })
 }
+
+test "a license that was recorded by mistake can be removed, unless tablets share it" {
+  with_server(() => {
+    (lincoln, math) = (add_site("LIN"), add_app("Math"))
+    (tom, tablet) = (lincoln.technician, add_tablet(add_cart(lincoln.classroom, 1), "A"))
+    local = buy(math, :school(lincoln.id), 1)
+    expect give(tom, tablet, local).status() == 204
+    expect refusal(tom.delete("/licenses/{local}")) == "409 seats_in_use"
+    expect tom.delete("/licenses/{buy(math, :district, 1)}").status() == 403
+
+    expect tom.delete("/licenses/{buy(math, :device(tablet), 1)}").status() == 204
+    expect held(tablet).is_empty()
+    expect tom.delete("/licenses/{local}").status() == 204
+  })
+}

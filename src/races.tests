@@ -1,0 +1,117 @@
+// Transfers that are accepted at the same time as other changes, or while things fail.
+import keys
+import tasks
+import server/scenarios
+import ./district {
+  accept_cart, accept_tablets, add_app, add_cart, add_site, add_student, add_tablet, admin, buy,
+  created, held, lend, offer_cart, offer_tablets, set_apps, test_keys, users_of, with_server,
+}
+
+with scenarios, Keys, keys.KeyChecks = test_keys()
+
+test "two schools that accept carts at once share the district's last three seats" {
+  with_server(() => {
+    (lincoln, math) = (add_site("LIN"), add_app("Math"))
+    (sites, shared) = ([add_site("MAP"), add_site("OAK")], buy(math, :district, 3))
+    offers = sites.map(site => {
+      set_apps(site.classroom, [math])
+      cart = add_cart(lincoln.classroom, 2)
+      for i in 0..2 { _ = add_tablet(cart, "C{cart}T{i}") }
+      created(offer_cart(lincoln.technician, cart, site.id))
+    })
+
+    statuses = tasks.map_index(
+      2,
+      i => accept_cart(sites[i].technician, offers[i], sites[i].classroom).status(),
+    )
+    expect statuses == [200, 200]
+    expect admin().get("/licenses/{shared}").int_at("assigned") == 3
+  })
+}
+
+test "of two tablets that are accepted into one free slot at once, one gets it" {
+  with_server(() => {
+    (lincoln, maple) = (add_site("LIN"), add_site("MAP"))
+    (from, to) = (add_cart(lincoln.classroom, 2), add_cart(maple.classroom, 1))
+    offers = ["A", "B"].map(
+      serial => created(offer_tablets(admin(), [add_tablet(from, serial)], maple.id))
+    )
+    statuses = tasks.map_index(2, i => accept_tablets(maple.technician, offers[i], to).status())
+    expect statuses.sorted() == [200, 409]
+    expect lincoln.technician.get("/tablets").int_at("items.size") == 1
+  })
+}
+
+test "a transfer that's accepted and canceled at once ends one way" {
+  with_server(() => {
+    (lincoln, maple) = (add_site("LIN"), add_site("MAP"))
+    cart = add_cart(lincoln.classroom, 1)
+    (tablet, id) = (add_tablet(cart, "A"), created(offer_cart(admin(), cart, maple.id)))
+    statuses = tasks.map_index(2, i => {
+      if i == 0 {
+        return accept_cart(maple.technician, id, maple.classroom).status()
+      }
+
+      lincoln.technician.post("/transfers/{id}/cancel", "").status()
+    })
+
+    school_id = admin().get("/tablets/{tablet}").int_at("school_id")
+    expect statuses == if school_id == maple.id { [200, 409] } else { [409, 204] }
+  })
+}
+
+test "a student or a license that's assigned as the tablet leaves doesn't go with it" {
+  with_server(() => {
+    (lincoln, maple) = (add_site("LIN"), add_site("MAP"))
+    cart = add_cart(lincoln.classroom, 1)
+    (tablet, id) = (add_tablet(cart, "A"), created(offer_cart(admin(), cart, maple.id)))
+    (ann, license) =
+      (add_student(lincoln.classroom, "Ann"), buy(add_app("Math"), :school(lincoln.id), 1))
+
+    // The sender's requests start a little later each time, so that some overlap the acceptance.
+    delay = 1ms * each(0, 1, 3)
+    statuses = tasks.map_index(3, i => {
+      if i == 0 {
+        return accept_cart(maple.technician, id, maple.classroom).status()
+      }
+
+      scenarios.wait(delay)
+      path = if i == 1 { "students/{ann}" } else { "licenses/{license}" }
+      lincoln.technician.put("/tablets/{tablet}/{path}", "").status()
+    })
+
+    expect statuses[0] == 200 and statuses[1..].all(status => status is 204 | 404)
+    expect users_of(maple.technician, tablet).is_empty() and held(tablet).is_empty()
+  })
+}
+
+test "whatever fails, a transfer happens wholly or not at all, and a retry finishes it once" {
+  set_time_limit(10m)
+  with_server(() => {
+    (lincoln, maple, math) = (add_site("LIN"), add_site("MAP"), add_app("Math"))
+    cart = add_cart(lincoln.classroom, 1)
+    tablet = add_tablet(cart, "A")
+    (lincolns, maples) = (buy(math, :school(lincoln.id), 1), buy(math, :school(maple.id), 2))
+    _ = admin().put("/tablets/{tablet}/licenses/{lincolns}", "")
+    lend(tablet, add_student(lincoln.classroom, "Ann"))
+    set_apps(maple.classroom, [math])
+    id = created(offer_cart(admin(), cart, maple.id))
+
+    technician = maple.technician.with_header("idempotency-key", "k")
+    _ = simulate(() => accept_cart(technician, id, maple.classroom))
+    if admin().get("/transfers/{id}").text_at("transfer.status") == "pending" {
+      expect summary(tablet) == "LIN-101-C1-01 [{lincolns}] Ann"
+    } else {
+      expect summary(tablet) == "MAP-101-C1-01 [{maples}] Ann (ended)"
+    }
+
+    expect accept_cart(technician, id, maple.classroom).text_at("tablets.0.name") == "MAP-101-C1-01"
+    expect summary(tablet) == "MAP-101-C1-01 [{maples}] Ann (ended)"
+    expect admin().get("/licenses/{maples}").int_at("assigned") == 1
+  })
+}
+
+fn summary(tablet: Int) -> Text {
+  name = admin().get("/tablets/{tablet}").text_at("name")
+  "{name} {held(tablet)} {users_of(admin(), tablet).join(", ")}"
+}

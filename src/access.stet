@@ -165,7 +165,8 @@ Apps is tables.Shared { name = "app" }
 
 pub fn app_catalog() -> sql.Rows<Apps> { Apps.rows().read_only() }
 
-pub fn managed_apps(_: Manager) -> Editable<Apps> { Apps.rows() }
+// Every school reads the catalog, so no school writes to it.
+pub fn managed_apps(_: Admin) -> Editable<Apps> { Apps.rows() }
 
 pub type Classrooms {}
 

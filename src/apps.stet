@@ -5,7 +5,7 @@ import sql { Row }
 import server/db { Page, Tx }
 import server/http { Created }
 import server/verbs { Verbs }
-import ./access { Manager, User }
+import ./access { Admin, User }
 import ./api { Added, Name, Paging }
 
 pub fn add_routes(edit router: http.Router<Text>) {
@@ -21,9 +21,9 @@ fn list_apps(_: User, edit tx: Tx, paging: Paging) -> Page<App> {
 
 data NewApp is Json { name: Name }
 
-fn create_app(manager: Manager, edit tx: Tx, new: NewApp) -> Created<Added> {
+fn create_app(admin: Admin, edit tx: Tx, new: NewApp) -> Created<Added> {
   added = tx.execute_one<Added>("""
-    insert into {access.managed_apps(manager)} (name) values ({new.name})
+    insert into {access.managed_apps(admin)} (name) values ({new.name})
     on conflict (name) do nothing returning id
     """)
   Created(added else fail error.conflict("Another app has that name.", code: "name_taken"))

@@ -38,12 +38,14 @@ test "a classroom's apps are replaced as a whole, and come from the catalog" {
   with_server(() => {
     (lincoln, math, art) = (add_site("LIN"), add_app("Math"), add_app("Art"))
     expect refusal(admin().post("/apps", `{"name":"Art"}`)) == "409 name_taken"
+    expect lincoln.technician.post("/apps", `{"name":"Music"}`).status() == 403
     expect lincoln.teacher.get("/apps").int_at("items.size") == 2
 
     path = "/classrooms/{lincoln.classroom}/needs"
     set_apps(lincoln.classroom, [math])
     set_apps(lincoln.classroom, [art, art])
     expect lincoln.technician.put(path, `{"app_ids":[99]}`).status() == 404
+    expect add_site("MAP").technician.put(path, `{"app_ids":[]}`).status() == 404
     expect lincoln.teacher.get(path).json_at("apps") == `[{"id":2,"name":"Art"}]`
   })
 }

@@ -39,11 +39,11 @@ pub fn find(user: User, edit tx: Tx, id: Int) -> Tablet {
   tx.find<Tablet>(access.tablets(user), id) else fail error.not_found("There's no such tablet.")
 }
 
-// It has one spelling, so that a tablet can't be registered twice.
-type Serial = Text where is_serial(it), "must be 1 to 40 capital letters or digits"
+// It's stored in capitals, so that a tablet can't be registered twice under two spellings.
+type Serial = Text where is_serial(it), "must be 1 to 40 letters, digits or hyphens"
 
 fn is_serial(text: Str) -> Bool {
-  1 <= text.size <= 40 and text.bytes.all(c => c is 'A'..='Z' | '0'..='9')
+  1 <= text.size <= 40 and text.bytes.all(c => c.is_letter() or c.is_digit() or c == '-')
 }
 
 data Filter is http.Query { cart_id: Int? = none, serial: Serial? = none }
@@ -51,7 +51,7 @@ data Filter is http.Query { cart_id: Int? = none, serial: Serial? = none }
 fn list_tablets(user: User, edit tx: Tx, filter: Filter, paging: Paging) -> Page<Tablet> {
   var rows = access.tablets(user)
   if filter.cart_id is some(id) { rows = rows.where("cart_id = {id}") }
-  if filter.serial is some(serial) { rows = rows.where("serial = {serial}") }
+  if filter.serial is some(serial) { rows = rows.where("serial = {serial.upper_ascii()}") }
   tx.page<Tablet>(rows, "id", paging.page())
 }
 
@@ -71,7 +71,7 @@ fn register(manager: Manager, edit tx: Tx, new: NewTablet) -> Created<Added> {
     placement.tablet_name(schools.find(edit tx, cart.school_id).code, classroom.code, cart.id, slot)
   added = tx.execute_one<Added>("""
     insert into {access.managed_tablets(manager)} (serial, name, school_id, cart_id, slot)
-    values ({new.serial}, {name}, {cart.school_id}, {cart.id}, {slot})
+    values ({new.serial.upper_ascii()}, {name}, {cart.school_id}, {cart.id}, {slot})
     on conflict (serial) do nothing returning id
     """)
   Created(added else fail error.conflict("That serial is registered.", code: "serial_taken"))

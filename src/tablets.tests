@@ -20,11 +20,13 @@ test "a tablet takes the slot that's asked for, or the lowest free one, and is n
     expect put_in(tom, cart, "A", 2).status() == 201
     expect refusal(put_in(tom, cart, "B", 2)) == "409 slot_taken"
     expect refusal(put_in(tom, cart, "A")) == "409 serial_taken"
+    expect refusal(put_in(tom, cart, "a")) == "409 serial_taken"
     expect put_in(tom, cart, "B", 4).status() == 400
 
     (b, c) = (add_tablet(cart, "B"), add_tablet(cart, "C"))
     expect tom.get("/tablets/{b}").text_at("name") == "LIN-101-C1-01"
     expect tom.get("/tablets?serial=C").int_at("items.0.slot") == 3
+    expect tom.get("/tablets?serial=c").text_at("items.0.serial") == "C"
     expect refusal(put_in(tom, cart, "D")) == "409 no_room"
 
     expect tom.delete("/tablets/{c}").status() == 403

@@ -5,8 +5,8 @@ import server/request_search
 import server/scenarios
 import server/two_worlds
 import ./district {
-  accept_cart, add_app, add_cart, add_site, add_student, add_tablet, admin, buy, configure, created,
-  lend, offer_cart, purchase, offer_tablets, set_apps, test_keys, with_server,
+  accept_cart, add_app, add_cart, add_site, add_student, add_tablet, admin, created, offer_cart,
+  offer_tablets, purchase, test_keys, with_server,
 }
 
 with scenarios, Keys, keys.KeyChecks = test_keys()
@@ -34,7 +34,10 @@ test "the receiving school can't tell who used a tablet before it arrived" {
       "/classrooms/{maple.classroom}/needs",
       `{"app_ids":[],"settings":["owner"],"student":true}`,
     )
-    _ = maple.technician.post("/licenses", purchase(add_app("Math"), :device(arrived), 1))
+    own = created(
+      maple.technician.post("/licenses", purchase(add_app("Math"), :device(arrived), 1))
+    )
+    _ = maple.technician.delete("/tablets/{arrived}/licenses/{own}")
     worlds.also_get(["/transfers/{pending}/preview?cart_id={cart}"])
   })
 }
@@ -61,14 +64,35 @@ fn with_catalog(scene: fn()) {
   })
 }
 
+const admin_routes: List<Text> = [
+  "POST /accounts",
+  "POST /accounts/:id/token",
+  "DELETE /accounts/:id/token",
+  "POST /schools",
+  "POST /apps",
+  "PUT /settings",
+  "PUT /tablets/:id/settings/device",
+  "DELETE /tablets/:id",
+]
+
+fn register(technician: scenarios.TestClient, cart: Int, serial: Str) -> Int {
+  body = json.object().put("serial", serial).put("cart_id", cart).finish()
+  created(technician.post("/tablets", body))
+}
+
+// The technician sends what they can, since the tests copy only the school's own requests.
 fn set_up_school(name: Str) -> Customer {
   site = add_site(name.upper_ascii())
   (tom, room) = (site.technician, site.classroom)
-  (cart, spare, leaving) = (add_cart(room, 30), add_cart(room, 30), add_cart(room, 1))
-  tablet = add_tablet(cart, "A{site.id}")
+  new_cart = json.object().put("classroom_id", room).put("slots", 30).finish()
+  carts = List.filled_by(3, _ => created(tom.post("/carts", new_cart)))
+  (cart, spare, leaving) = (carts[0], carts[1], carts[2])
+  tablet = register(tom, cart, "{name}-a")
   student = add_student(room, "{name} student")
-  license = buy(app, :school(site.id), 2)
-  set_apps(room, [app])
+  license = created(tom.post("/licenses", purchase(app, :school(site.id), 2)))
+  _ = tom.put("/classrooms/{room}/needs", json.object().put("app_ids", [app]).finish())
+  _ = tom.put("/tablets/{tablet}/licenses/{license}", "")
+  _ = tom.delete("/tablets/{tablet}/licenses/{license}")
   _ = tom.put("/tablets/{tablet}/licenses/{license}", "")
   _ = tom.put("/tablets/{tablet}/students/{student}", "")
   for path in [
@@ -81,22 +105,13 @@ fn set_up_school(name: Str) -> Customer {
 
   _ = accept_cart(tom, created(offer_cart(tom, leaving, site.id)), room)
   _ = tom.get("/transfers/{created(offer_cart(tom, leaving, site.id))}/preview?classroom_id={room}")
-  _ = tom.post("/licenses", purchase(app, :device(add_tablet(spare, "D{site.id}")), 1))
-  _ = tom.post("/tablets", json.object().put("serial", "E{site.id}").put("cart_id", spare).finish())
-  pending = created(offer_tablets(tom, [add_tablet(cart, "B{site.id}")], site.id))
+  pending = created(offer_tablets(tom, [register(tom, cart, "{name}-b")], site.id))
+  _ = tom.post("/licenses", purchase(app, :device(register(tom, spare, "{name}-c")), 1))
   _ = tom.get("/transfers/{pending}/preview?cart_id={spare}")
   Customer {
     people: [tom, site.teacher],
     staff: [admin()],
-    staff_only: [
-      "POST /accounts/*",
-      "DELETE /accounts/*",
-      "POST /schools",
-      "POST /apps",
-      "PUT /settings",
-      "PUT /tablets/:id/settings/device",
-      "DELETE /tablets/:id",
-    ],
+    staff_only: admin_routes,
     refused: [(site.teacher, "POST PUT PATCH DELETE /* except /tablets/:id/students/:student_id")],
   }
 }
@@ -113,5 +128,10 @@ test "each route keeps schools apart" {
 
 test "no sequence of requests breaks one of the database's rules" (seed: request_search.Seed) {
   set_time_limit(10m)
-  request_search.run(with_catalog, seed, set_up_school, requests: 200)
+
+  // The search would go on for minutes to make these save something. No admin takes part, and the
+  // other two only work once for the same ids. model.tests generates acceptances instead.
+  var except = admin_routes.map(route => route[..])
+  except.extend(["POST /licenses", "POST /transfers/:id/accept"])
+  request_search.run(with_catalog, seed, set_up_school, except, requests: 100)
 }

@@ -1,3 +1,108 @@
 # Tablets Changing Schools
 
-A school district's HTTP service, on Postgres, that transfers tablets between classrooms and schools.
+A school district's HTTP service, on Postgres, that transfers tablets between classrooms and schools. One school offers a cart, or some tablets without their cart. When the receiving school's technician accepts, one transaction renames the tablets, releases what must stay behind and assigns licenses for the new classroom's apps. Teachers see which tablets are ready and what each one lacks.
+
+| In a transfer | Within a school | To another school |
+|-|-|-|
+| Name | Made afresh from the school, room, cart and slot, as in `MAP-204-C1-07` | The same |
+| Slot | Kept if the cart goes too, and otherwise a free one in the new cart | The same |
+| The district's and the device's licenses | Go along | Go along |
+| The school's licenses | Go along | Are released |
+| The tablet's `device` settings, which an admin sets | Go along | Go along |
+| The tablet's `local` settings, which its school sets | Go along | Are erased |
+| Student assignments | Go along for students of the new classroom, and end for others | End, and only admins can see them from then on |
+
+A tablet also inherits the settings of wherever it is. The layers are district, school, classroom, local and device, and a later one overrides an earlier one. NOTES.md has the finer rules, and the open questions.
+
+## Running it
+`stet build` writes the server to tmp/main. It takes these settings, and creates its tables at the start. Several copies can share a database.
+
+| Setting | |
+|-|-|
+| `ADMIN_TOKEN` | The first admin's token, of at least 16 bytes |
+| `DATABASE_URL` | A database on Postgres 14 or later |
+| `HOST`, `PORT`, `HOSTS` | Where it listens, 127.0.0.1:8080 by default, and the host names that it answers to |
+
+To try it on a development database, which needs Postgres to be installed but not running:
+
+    export ADMIN_TOKEN=$(openssl rand -hex 16)
+    kit/bin/with-database tmp/main &
+
+Once it says that it's listening, move a cart from Lincoln to Maple:
+
+    api() { curl -s "127.0.0.1:8080$2" -X "$1" ${3:+--json "$3"} -H "Authorization: Bearer $TOKEN"; echo; }
+    TOKEN=$ADMIN_TOKEN
+    api POST /schools '{"code": "LIN", "name": "Lincoln"}'
+    api POST /schools '{"code": "MAP", "name": "Maple"}'
+    api POST /classrooms '{"school_id": 1, "code": "101"}'
+    api POST /classrooms '{"school_id": 2, "code": "204"}'
+    api POST /carts '{"classroom_id": 1, "slots": 30}'
+    api POST /tablets '{"serial": "DMPX1", "cart_id": 1}'
+    api POST /apps '{"name": "Math"}'
+    api POST /licenses '{"app_id": 1, "owner": "school", "school_id": 2, "purchased": 25}'
+    api PUT /classrooms/2/needs '{"app_ids": [1], "student": true}'
+    api POST /transfers '{"cart_id": 1, "to_school_id": 2}'
+    api POST /accounts '{"name": "Tom", "role": "technician", "school_id": 2}'
+
+    TOKEN=$(api POST /accounts/2/token | cut -d'"' -f4)
+    api POST /transfers/1/accept '{"classroom_id": 2}'
+    api GET /classrooms/2/readiness
+
+The tablet is now `MAP-204-C1-01`, has one of Maple's seats for Math, and lacks only a student.
+
+## Routes
+An *admin* reaches the whole district, a *technician* one school, and a *teacher* their own classrooms. A *manager* is an admin or a technician. What's out of reach gets 404, and a refusal gets 409 with a `code`. Lists take `limit` and `after`, and return `items` and `next`. A write that's sent again with the same `idempotency-key` header isn't done twice, apart from issuing a token.
+
+| Route | Who | Body, or query |
+|-|-|-|
+| `GET /schools`, `/apps`, `/classrooms` | anyone | |
+| `POST /schools` | admin | `code`, `name` |
+| `POST /apps` | admin | `name` |
+| `GET /accounts` | manager | |
+| `POST /accounts` | admin | `name`, `role`, and `school_id` unless it's an admin |
+| `POST`, `DELETE /accounts/:id/token` | admin | |
+| `POST /classrooms` | manager | `school_id`, `code` |
+| `PUT /classrooms/:id/teacher` | manager | `teacher_id` |
+| `GET`, `PUT /classrooms/:id/needs` | anyone, manager | `app_ids`, and optionally `settings` (keys that must have a value) and `student` (whether each tablet needs one) |
+| `GET /classrooms/:id/readiness` | anyone | |
+| `GET /carts`, `/students` | anyone | `?classroom_id=` |
+| `POST /carts` | manager | `classroom_id`, `slots` |
+| `GET /tablets`, `/tablets/:id` | anyone | `?cart_id=`, `?serial=` |
+| `POST /tablets` | manager | `serial`, `cart_id`, and optionally `slot` |
+| `DELETE /tablets/:id` | admin | |
+| `GET /tablets/:id/licenses`, `/students`, `/settings` | anyone | |
+| `GET /licenses`, `/licenses/:id` | manager | |
+| `POST /licenses` | manager, or admin for the district's | `app_id`, `purchased`, and `owner`: `district`, `school` with `school_id`, or `device` with `tablet_id` |
+| `PATCH`, `DELETE /licenses/:id` | the same | `purchased` |
+| `PUT`, `DELETE /tablets/:id/licenses/:license_id` | manager | |
+| `POST /carts/:id/assign-licenses`, `/release-unneeded-licenses` | manager | |
+| `POST /students`, `DELETE /students/:id` | manager | `name`, `classroom_id` |
+| `PUT /students/:id/classroom` | manager | `classroom_id` |
+| `PUT`, `DELETE /tablets/:id/students/:student_id` | anyone | |
+| `GET /settings`, `/schools/:id/settings`, `/classrooms/:id/settings` | anyone | |
+| `PUT /schools/:id/settings`, `/classrooms/:id/settings`, `/tablets/:id/settings/local` | manager | `settings`, an object of texts that replaces the layer |
+| `PUT /settings`, `/tablets/:id/settings/device` | admin | the same |
+| `GET /transfers`, `/transfers/:id` | manager | `?status=` |
+| `POST /transfers` | sending manager | `to_school_id`, and `cart_id` or `tablet_ids` |
+| `POST /transfers/:id/cancel` | sending manager | |
+| `POST /transfers/:id/accept`, `GET /transfers/:id/preview` | receiving technician | `classroom_id` for a whole cart, or `cart_id` for loose tablets |
+| `POST /transfers/:id/decline` | receiving technician | |
+
+Every route needs a bearer token, apart from `GET /healthz`. A cart has up to 100 slots, a transfer up to 100 tablets, a classroom up to 200 apps, and a layer up to 100 settings.
+
+## What's proved, checked and tested
+**Proved,** of the functions that decide. Reading their inputs from the database and saving their answers is only tested.
+- The plan for arriving tablets leaves none with another school's license, keeps every other license, and assigns no more seats than were free. Each needed app is licensed or reported missing, and is reported missing only if no seat is left. (src/licensing.stet)
+- The slots found for new tablets are exactly the cart's empty ones, each once. (src/placement.stet)
+- A tablet is called ready exactly when it has all that its classroom needs, and what it lacks is listed exactly. (src/checklist.stet)
+- Each setting comes from the last layer that has it. (src/layers.stet)
+- The check before an acceptance passes only for a pending transfer to the technician's own school. (src/access_transfers.stet)
+
+**Checked by the database at every commit,** whichever route writes (src/database.stet):
+- A school's license is only on that school's tablets, and a device's only on that device.
+- Assigned seats don't outnumber those purchased.
+- A slot exists, and holds at most one tablet.
+- A tablet changes schools only without its local settings, and with its student assignments sealed for good.
+- A transfer ends only once.
+
+**Only tested:** who may see and change what, including that a school is never shown sealed assignments; names; which students keep a tablet within a school; that a school's seats are used before the district's; and that a transfer is all or nothing under races, crashes and retries. The tests also compare the server with a plain model, and test/largest.py runs the built server at the limits above.

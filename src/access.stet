@@ -290,6 +290,12 @@ pub fn managed_licenses(manager: Manager) -> Editable<Licenses> {
     .restrict_to("school_id = {school_id} or tablet_id in (select id from {tablets(manager.user)})")
 }
 
+pub fn check_may_buy_for_district(manager: Manager) {
+  if manager.user.reach is not :district {
+    fail error.forbidden("Only an admin changes the district's licenses.")
+  }
+}
+
 pub fn managed_seats(manager: Manager) -> Editable<Seats> {
   Seats.rows().restrict_to("tablet_id in (select id from {tablets(manager.user)})")
 }

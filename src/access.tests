@@ -5,8 +5,8 @@ import server/request_search
 import server/scenarios
 import server/two_worlds
 import ./district {
-  accept_cart, add_app, add_cart, add_site, add_student, add_tablet, admin, created, offer_cart,
-  offer_tablets, purchase, test_keys, with_server,
+  Buyer, accept_cart, add_app, add_cart, add_site, add_student, add_tablet, admin, created,
+  offer_cart, offer_tablets, purchase, set_apps, test_keys, with_server,
 }
 
 with scenarios, Keys, keys.KeyChecks = test_keys()
@@ -52,6 +52,43 @@ fn hand_out(technician: scenarios.TestClient, ids: [Int], student: Int) -> scena
   }
 
   technician.get("/tablets/{ids[0]}/students")
+}
+
+test "a school can't tell what another has bought" {
+  set_time_limit(10m)
+  two_worlds.run(with_server, worlds => {
+    (lincoln, maple) = (add_site("LIN"), add_site("MAP"))
+    (math, art) = (add_app("Math"), add_app("Art"))
+    (ours, theirs) = (add_cart(lincoln.classroom, 1), add_tablet(add_cart(maple.classroom, 1), "B"))
+    buyers = [Buyer.school(maple.id), :device(theirs)]
+    _ = worlds.secretly_either(
+      owner: maple.technician,
+      outsiders: [lincoln.technician, lincoln.teacher],
+      () => buy_for_each(maple.technician, math, buyers),
+      () => buy_for_each(maple.technician, art, buyers),
+    )
+
+    // Several fields have to agree in these, so the test wouldn't make them up by itself.
+    for buyer in buyers {
+      _ = lincoln.technician.post("/licenses", purchase(math, buyer, 1))
+    }
+
+    // These give every route something to work on. Maple's licenses have the first ids.
+    (tom, tablet) = (lincoln.technician, add_tablet(ours, "A"))
+    own = created(tom.post("/licenses", purchase(math, :school(lincoln.id), 1)))
+    set_apps(lincoln.classroom, [math, art])
+    _ = tom.put("/tablets/{tablet}/licenses/{own}", "")
+    _ = tom.put("/tablets/{tablet}/settings/local", `{"settings":{}}`)
+    for id in 1..=buyers.size { _ = tom.delete("/licenses/{id}") }
+  })
+}
+
+fn buy_for_each(technician: scenarios.TestClient, app_id: Int, buyers: [Buyer]) -> scenarios.Reply {
+  for buyer in buyers {
+    _ = created(technician.post("/licenses", purchase(app_id, buyer, 1)))
+  }
+
+  technician.get("/licenses")
 }
 
 // The catalog is the district's, so it's there before either school.

@@ -10,6 +10,7 @@ import ./api { Added, Code, Paging }
 import ./apps { App }
 import ./checklist { Needs }
 import ./layers { Key }
+import ./schools
 
 pub fn add_routes(edit router: http.Router<Text>) {
   router.query("GET /classrooms", list_classrooms)
@@ -33,7 +34,7 @@ fn list_classrooms(user: User, edit tx: Tx, paging: Paging) -> Page<Classroom> {
 data NewClassroom is Json { school_id: Int, code: Code }
 
 fn create_classroom(manager: Manager, edit tx: Tx, new: NewClassroom) -> Created<Added> {
-  _ = error.found(tx.find<Added>(access.managed_schools(manager), new.school_id))
+  schools.check_managed(manager, edit tx, new.school_id)
   added = tx.execute_one<Added>("""
     insert into {access.managed_classrooms(manager)} (school_id, code)
     values ({new.school_id}, {new.code}) on conflict (school_id, code) do nothing returning id

@@ -50,8 +50,12 @@ fn create_license(manager: Manager, edit tx: Tx, new: NewLicense) -> Created<Add
   )
   check_purchased(new.owner, new.purchased)
   apps.check_exist(edit tx, [new.app_id])
-  if new.school_id is some(id) { _ = schools.find(edit tx, id) }
+
+  // The insert finds a conflict before it tests the caller's reach, so this has to come first. Or
+  // the refusal would say what an owner that's out of reach has bought.
+  if new.school_id is some(id) { schools.check_managed(manager, edit tx, id) }
   if new.tablet_id is some(id) { _ = tablets.find(manager.user, edit tx, id) }
+  if new.owner is :district { access.check_may_buy_for_district(manager) }
 
   added = tx.execute_one<Added>("""
     insert into {access.managed_licenses(manager)} (app_id, owner, school_id, tablet_id, purchased)
@@ -76,8 +80,7 @@ fn check_purchased(owner: Owner, purchased: Size) {
 
 fn find_to_change(manager: Manager, edit tx: Tx, id: Int) -> LicenseRow {
   license = find(manager, edit tx, id)
-  _ = tx.find<Added>(access.managed_licenses(manager), id)
-    else fail error.forbidden("Only an admin changes the district's licenses.")
+  if license.owner is :district { access.check_may_buy_for_district(manager) }
   license
 }
 

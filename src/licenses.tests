@@ -19,11 +19,13 @@ test "a technician records their own school's purchases, and no others" {
     expect tom.post("/licenses", purchase(math, :school(lincoln.id), 5)).status() == 201
     expect refusal(tom.post("/licenses", purchase(math, :school(lincoln.id), 5)))
       == "409 license_exists"
-    expect tom.post("/licenses", purchase(math, :school(maple.id), 5)).status() == 403
+    expect tom.post("/licenses", purchase(math, :school(maple.id), 5)).status() == 404
     expect tom.post("/licenses", purchase(math, :district, 5)).status() == 403
     expect tom.post("/licenses", `{"app_id":1,"owner":"school","purchased":5}`).status() == 400
 
     (districts, maples) = (buy(math, :district, 5), buy(math, :school(maple.id), 5))
+    expect tom.post("/licenses", purchase(math, :school(maple.id), 5)).status() == 404
+    expect tom.post("/licenses", purchase(math, :district, 5)).status() == 403
     expect tom.get("/licenses").int_at("items.size") == 2
     expect tom.patch("/licenses/{districts}", `{"purchased":9}`).status() == 403
     expect tom.patch("/licenses/{maples}", `{"purchased":9}`).status() == 404

@@ -4,7 +4,7 @@ import json { Json }
 import server/db { Page, Tx }
 import server/http { Created }
 import server/verbs { Verbs }
-import ./access { Admin, School, User }
+import ./access { Admin, Manager, School, User }
 import ./api { Added, Code, Name, Paging }
 
 pub fn add_routes(edit router: http.Router<Text>) {
@@ -15,6 +15,11 @@ pub fn add_routes(edit router: http.Router<Text>) {
 pub fn find(edit tx: Tx, id: Int) -> School {
   tx.find<School>(access.school_directory(), id)
     else fail error.not_found("There's no such school.")
+}
+
+// Fails with 404 unless it's the manager's own school, or the manager is an admin.
+pub fn check_managed(manager: Manager, edit tx: Tx, id: Int) {
+  _ = error.found(tx.find<Added>(access.managed_schools(manager), id))
 }
 
 fn list_schools(_: User, edit tx: Tx, paging: Paging) -> Page<School> {

@@ -35,24 +35,55 @@ spec fn has_app(licenses: [License], app_id: Int) -> Bool {
   any license in licenses { license.app_id == app_id }
 }
 
-// True if no seat is left for the app that a tablet at this school could be given.
+// True if a tablet at this school could be given one of the license's seats, for this app.
+spec fn could_serve(license: License, app_id: Int, school_id: Int) -> Bool {
+  license.app_id == app_id and license.owner is not :device and not is_foreign(license, school_id)
+}
+
 spec fn is_sold_out(free: FreeSeats, app_id: Int, school_id: Int) -> Bool {
+  every license, seats in free { seats == 0 or not could_serve(license, app_id, school_id) }
+}
+
+// The same, of the school's own licenses alone.
+spec fn is_sold_out_locally(free: FreeSeats, app_id: Int, school_id: Int) -> Bool {
   every license, seats in free {
-    seats == 0
-      or license.app_id != app_id
-      or license.owner is :device
-      or is_foreign(license, school_id)
+    seats == 0 or license.owner is not :school or not could_serve(license, app_id, school_id)
   }
+}
+
+// How many of a license's seats these plans assign.
+spec fn given(plans: [Plan], license: License) -> Int {
+  plans.sum(plan => plan.assigned.count(each => each == license))
+}
+
+// What a plan has to say of a tablet that holds `held`, however many seats are free.
+spec fn suits(plan: Plan, held: [License], school_id: Int, app_ids: [Int]) -> Bool {
+  // Another school's licenses stay behind, and all the others go with the tablet.
+  plan.released == held.filter(license => is_foreign(license, school_id))
+    and plan.kept == held.filter(license => not is_foreign(license, school_id))
+    // It's given only seats that may be at this school, one for each app that it needs and lacks.
+    and plan.assigned.all(
+      license => could_serve(license, license.app_id, school_id)
+        and app_ids.has(license.app_id)
+        and not has_app(plan.kept, license.app_id)
+        and plan.assigned.count(each => each.app_id == license.app_id) == 1
+    )
+    // The apps that it needs and still lacks are reported missing, and no others.
+    and every app_id: Int {
+      plan.missing_app_ids.has(app_id)
+        == (app_ids.has(app_id)
+          and not has_app(plan.kept, app_id)
+          and not has_app(plan.assigned, app_id))
+    }
 }
 
 // The school's own seats are used first, which leaves the district's for schools that have none.
 fn choose(free: FreeSeats, app_id: Int, school_id: Int) -> License? {
   claim (result is none) == is_sold_out(free, app_id, school_id)
   claim if result is some(chosen) {
-    chosen.app_id == app_id
+    could_serve(chosen, app_id, school_id)
       and seats_of(free, chosen) > 0
-      and chosen.owner is not :device
-      and not is_foreign(chosen, school_id)
+      and (chosen.owner is :school or is_sold_out_locally(free, app_id, school_id))
   }
 
   var fallback: License? = none
@@ -71,31 +102,16 @@ fn choose(free: FreeSeats, app_id: Int, school_id: Int) -> License? {
 // Plans for a tablet that holds `held` to be in a classroom that needs `app_ids`, and takes the
 // seats that it assigns out of `free`.
 fn plan_one(held: [License], school_id: Int, app_ids: [Int], edit free: FreeSeats) -> Plan {
-  // Another school's licenses stay behind, and all the others go with the tablet.
-  claim result.released == held.filter(license => is_foreign(license, school_id))
-  claim result.kept == held.filter(license => not is_foreign(license, school_id))
-
-  // It's given only seats that may be at this school, for apps that it needs and doesn't have.
-  claim every license in result.assigned {
-    license.owner is not :device
-      and not is_foreign(license, school_id)
-      and app_ids.has(license.app_id)
-      and not has_app(result.kept, license.app_id)
-  }
-
+  claim suits(result, held, school_id, app_ids)
   claim every license: License {
     seats_of(free, license) + result.assigned.count(each => each == license)
       == seats_of(old free, license)
   }
 
-  // It goes without an app only if no seat is left, and the plan then says so.
-  claim every app_id in app_ids {
-    has_app(result.kept, app_id)
-      or has_app(result.assigned, app_id)
-      or result.missing_app_ids.has(app_id)
-  }
-
   claim every app_id in result.missing_app_ids { is_sold_out(free, app_id, school_id) }
+  claim every license in result.assigned {
+    license.owner is :school or is_sold_out_locally(free, license.app_id, school_id)
+  }
 
   kept = held.filter(license => license.may_be_at(school_id))
   var assigned = List<License>(), missing_app_ids = List<Int>()
@@ -122,6 +138,7 @@ pub fn plan(
   free: FreeSeats,
 ) -> List<Plan> {
   claim result.size == tablets.size
+  claim every i in 0..tablets.size { suits(result[i], tablets[i], school_id, app_ids) }
 
   // No tablet ends up with another school's license.
   claim every each in result {
@@ -135,18 +152,37 @@ pub fn plan(
     }
   }
 
-  // Each needed app is on the tablet, or is reported as missing.
-  claim every each in result {
-    every app_id in app_ids {
-      has_app(each.kept, app_id)
-        or has_app(each.assigned, app_id)
-        or each.missing_app_ids.has(app_id)
+  // What's saved is `released`, so the same is claimed of that.
+  claim every i in 0..tablets.size {
+    every license: License {
+      result[i].released.has(license)
+        == (tablets[i].has(license) and is_foreign(license, school_id))
     }
   }
 
   // Together they're given no more seats than were free.
-  claim every license: License {
-    result.sum(each => each.assigned.count(given => given == license)) <= seats_of(free, license)
+  claim every license: License { given(result, license) <= seats_of(free, license) }
+
+  // A tablet goes without an app only if those before it took every seat that it could have had.
+  claim every i in 0..result.size {
+    every app_id in result[i].missing_app_ids {
+      every license, seats in free {
+        if could_serve(license, app_id, school_id) { given(result[..i], license) == seats }
+      }
+    }
+  }
+
+  // It gets one of the district's seats only if they took all of the school's.
+  claim every i in 0..result.size {
+    every shared in result[i].assigned {
+      every license, seats in free {
+        if shared.owner is :district
+            and license.owner is :school
+            and could_serve(license, shared.app_id, school_id) {
+          given(result[..i], license) == seats
+        }
+      }
+    }
   }
 
   var left = copy free, plans = List<Plan>()

@@ -49,6 +49,13 @@ fn preview(technician: Technician, edit tx: Tx, id: Int, to: DestinationQuery) -
 }
 
 fn accept(technician: Technician, edit tx: Tx, id: Int, to: Destination) -> Arrival {
+  // What's saved is what was planned.
+  claim before provisioning.save(_, _, saved) {
+    last provisioning.plan returned planned and saved == planned
+  }
+
+  claim if succeeds { provisioning.save returned _ }
+
   incoming = access.incoming(technician, edit tx, id)
   arrival = work_out(technician.manager, edit tx, incoming, to)
   carry_out(technician.manager, edit tx, incoming, arrival)

@@ -25,7 +25,7 @@ pub data Plan is Json {
   missing_app_ids: List<Int>,
 }
 
-spec fn is_foreign(license: License, school_id: Int) -> Bool {
+pub spec fn is_foreign(license: License, school_id: Int) -> Bool {
   license.owner is :school and license.school_id != some(school_id)
 }
 

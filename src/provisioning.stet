@@ -7,7 +7,7 @@ import ./access { Holding, LicenseRow, Manager }
 import ./carts
 import ./classrooms { Classroom }
 import ./licenses { Seat }
-import ./licensing { FreeSeats, License, Plan }
+import ./licensing { FreeSeats, License, Plan, is_foreign }
 
 pub fn add_routes(edit router: http.Router<Text>) {
   router.change("POST /carts/:id/assign-licenses", assign_needed)
@@ -24,6 +24,25 @@ pub fn plan(
   holdings: [Holding],
   classroom: Classroom,
 ) -> List<TabletPlan> {
+  claim if succeeds { result.map(each => each.tablet_id) == tablet_ids }
+
+  // Each tablet gives up exactly what it holds of another school's, and is given nothing of theirs.
+  claim if succeeds {
+    every each in result {
+      every license: License {
+        each.licenses.released.has(license)
+          == (holdings.has(Holding { tablet_id: each.tablet_id, license })
+            and is_foreign(license, classroom.school_id))
+      }
+    }
+  }
+
+  claim if succeeds {
+    every each in result {
+      every license in each.licenses.assigned { not is_foreign(license, classroom.school_id) }
+    }
+  }
+
   app_ids = classrooms.needs(manager.user, edit tx, classroom.id).apps.map(app => app.id)
   held =
     tablet_ids.map(id => holdings.filter(each => each.tablet_id == id).map(each => each.license))
@@ -40,14 +59,38 @@ fn free_seats(manager: Manager, edit tx: Tx, school_id: Int, app_ids: [Int]) -> 
   Map.of(stock, each => (each.license(), each.free()))
 }
 
-// The tablets have to be in the manager's reach by now.
-pub fn save(manager: Manager, edit tx: Tx, plans: [TabletPlan]) {
+data SeatChanges { released: List<Seat>, assigned: List<Seat> }
+
+spec fn is_seat_of(row: Seat, tablet_id: Int, licenses: [License]) -> Bool {
+  row.tablet_id == tablet_id and any license in licenses {
+    row.license_id == license.id and row.app_id == license.app_id
+  }
+}
+
+// Returns the rows to delete and to insert.
+fn seat_changes(plans: [TabletPlan]) -> SeatChanges {
+  claim every row: Seat {
+    result.released.has(row)
+      == any each in plans { is_seat_of(row, each.tablet_id, each.licenses.released) }
+  }
+
+  claim every row: Seat {
+    result.assigned.has(row)
+      == any each in plans { is_seat_of(row, each.tablet_id, each.licenses.assigned) }
+  }
+
   var released = List<Seat>(), assigned = List<Seat>()
   for plan in plans {
     for license in plan.licenses.released { released.push(seat(plan.tablet_id, license)) }
     for license in plan.licenses.assigned { assigned.push(seat(plan.tablet_id, license)) }
   }
 
+  SeatChanges { released, assigned }
+}
+
+// The tablets have to be in the manager's reach by now.
+pub fn save(manager: Manager, edit tx: Tx, plans: [TabletPlan]) {
+  SeatChanges { released, assigned } = seat_changes(plans)
   seats = access.managed_seats(manager)
   tx.execute("""
     delete from {seats} where (tablet_id, app_id) in (select * from unnest(
@@ -64,6 +107,9 @@ data Assigned is Json { assigned: Size, still_missing: Size }
 
 // Fills the gaps in a cart, as after a purchase or a change to its classroom's apps.
 fn assign_needed(manager: Manager, edit tx: Tx, id: Int) -> Assigned {
+  claim before save(_, _, saved) { last plan returned planned and saved == planned }
+  claim if succeeds { save returned _ }
+
   user = manager.user
   classroom = classrooms.find(user, edit tx, carts.find(user, edit tx, id).classroom_id)
   ids = tx.all<Int>("select id from {access.tablets(user)} where cart_id = {id} order by slot")

@@ -350,8 +350,8 @@ pub fn open_assignments(user: User) -> Editable<Assignments> {
   assignments_in_reach(user).where("ended_at is null")
 }
 
+// It leaves out the assignment's id, since the gaps between ids would count the sealed ones.
 pub data Usage is Json, Row {
-  id: Int,
   tablet_id: Int,
   student_id: Int,
   student_name: Text,
@@ -368,7 +368,7 @@ pub fn usage(user: User) -> sql.Rows<Usage> {
   }
 
   """
-    select assignment.id, tablet_id, student_id, student.name as student_name, started_at, ended_at
+    select tablet_id, student_id, student.name as student_name, started_at, ended_at
     from {rows} join {Students.rows()} on student.id = assignment.student_id
     """
 }

@@ -5,28 +5,51 @@ import server/request_search
 import server/scenarios
 import server/two_worlds
 import ./district {
-  Buyer, accept_cart, add_app, add_cart, add_site, add_student, add_tablet, admin, created,
-  offer_cart, offer_tablets, purchase, set_apps, test_keys, with_server,
+  Buyer, Site, accept_cart, accept_tablets, configure, lend, add_app, add_cart, add_site,
+  add_student, add_tablet, admin, created, offer_cart, offer_tablets, purchase, set_apps, test_keys,
+  with_server,
 }
 
 with scenarios, Keys, keys.KeyChecks = test_keys()
 
-test "the receiving school can't tell who used a tablet before it arrived" {
+test "the receiving school can't tell whether students used a tablet, how many or who" {
   set_time_limit(10m)
   two_worlds.run(with_server, worlds => {
     (lincoln, maple) = (add_site("LIN"), add_site("MAP"))
-    cart = add_cart(lincoln.classroom, 2)
-    (arrived, offered) = (add_tablet(cart, "A"), add_tablet(add_cart(lincoln.classroom, 1), "B"))
+    (cart, spare) = (add_cart(maple.classroom, 3), add_cart(lincoln.classroom, 3))
+    returned = add_tablet(cart, "A")
+    (arrived, swapped, offered) =
+      (add_tablet(spare, "B"), add_tablet(spare, "C"), add_tablet(spare, "D"))
     (ann, bo) = (add_student(lincoln.classroom, "Ann"), add_student(lincoln.classroom, "Bo"))
+    (cy, di) = (add_student(maple.classroom, "Cy"), add_student(maple.classroom, "Di"))
+
+    // Maple's cart spends a year at Lincoln. Even Maple's own use of it before that is hidden.
+    outsiders = [maple.technician, maple.teacher]
+    _ = worlds.secretly(owner: admin(), outsiders, () => hand_out(returned, [cy, di]))
+    send_cart(cart, lincoln)
     _ = worlds.secretly_either(
-      owner: lincoln.technician,
-      outsiders: [maple.technician, maple.teacher],
-      () => hand_out(lincoln.technician, [arrived, offered], ann),
-      () => hand_out(lincoln.technician, [arrived, offered], bo),
+      owner: admin(),
+      outsiders,
+      () => {
+        _ = (hand_out(arrived, [ann]), hand_out(swapped, [ann]))
+        hand_out(returned, [ann, bo, ann])
+      },
+      () => {
+        _ = (hand_out(arrived, [ann, bo]), hand_out(swapped, [bo]))
+        hand_out(offered, [bo, ann])
+      },
     )
 
-    _ = accept_cart(maple.technician, created(offer_cart(admin(), cart, maple.id)), maple.classroom)
+    send_cart(cart, maple)
+    loose = created(offer_tablets(admin(), [arrived, swapped], maple.id))
+    expect accept_tablets(maple.technician, loose, cart).status() == 200
     pending = created(offer_tablets(admin(), [offered], maple.id))
+
+    // What Maple records afterward mustn't be numbered after what's hidden.
+    for student in [cy, di] {
+      _ = maple.teacher.put("/tablets/{returned}/students/{student}", "")
+    }
+
     layer = `{"settings":{"owner":"student 1"}}`
     _ = maple.technician.put("/schools/{maple.id}/settings", layer)
     _ = maple.technician.put("/classrooms/{maple.classroom}/settings", layer)
@@ -34,24 +57,37 @@ test "the receiving school can't tell who used a tablet before it arrived" {
       "/classrooms/{maple.classroom}/needs",
       `{"app_ids":[],"settings":["owner"],"student":true}`,
     )
-    own = created(
-      maple.technician.post("/licenses", purchase(add_app("Math"), :device(arrived), 1))
-    )
+    math = add_app("Math")
+    own = created(maple.technician.post("/licenses", purchase(math, :device(arrived), 1)))
     _ = maple.technician.delete("/tablets/{arrived}/licenses/{own}")
-    worlds.also_get(["/transfers/{pending}/preview?cart_id={cart}"])
+    local = created(maple.technician.post("/licenses", purchase(math, :school(maple.id), 1)))
+    _ = maple.technician.put("/tablets/{returned}/licenses/{local}", "")
+    _ = maple.technician.delete("/tablets/{returned}/licenses/{local}")
+    _ = maple.technician.put("/tablets/{returned}/licenses/{local}", "")
+    worlds.also_get([
+      "/transfers/{pending}/preview?cart_id={add_cart(maple.classroom, 1)}",
+      "/tablets/{returned}/students?limit=1",
+    ])
   })
 }
 
-// Assigns the tablets to a student, and also notes that in their local settings.
-fn hand_out(technician: scenarios.TestClient, ids: [Int], student: Int) -> scenarios.Reply {
-  for id in ids {
-    note =
-      json.object().object("settings", json.object().put("owner", "student {student}")).finish()
-    expect technician.put("/tablets/{id}/settings/local", note).status() == 204
-    expect technician.put("/tablets/{id}/students/{student}", "").status() == 204
+fn send_cart(cart: Int, to: Site) {
+  id = created(offer_cart(admin(), cart, to.id))
+  expect accept_cart(to.technician, id, to.classroom).status() == 200
+}
+
+// Assigns the tablet to each student in turn, and notes the last one in its local settings.
+fn hand_out(tablet: Int, students: [Int]) -> scenarios.Reply {
+  for i, student in students {
+    if i > 0 {
+      expect admin().delete("/tablets/{tablet}/students/{students[i - 1]}").status() == 204
+    }
+
+    lend(tablet, student)
+    configure("/tablets/{tablet}/settings/local", "\{\"owner\":\"student {student}\"}")
   }
 
-  technician.get("/tablets/{ids[0]}/students")
+  admin().get("/tablets/{tablet}/students")
 }
 
 test "a school can't tell what another has bought" {
@@ -80,6 +116,7 @@ test "a school can't tell what another has bought" {
     _ = tom.put("/tablets/{tablet}/licenses/{own}", "")
     _ = tom.put("/tablets/{tablet}/settings/local", `{"settings":{}}`)
     for id in 1..=buyers.size { _ = tom.delete("/licenses/{id}") }
+    _ = tom.delete("/licenses/{created(tom.post("/licenses", purchase(art, :device(tablet), 1)))}")
   })
 }
 

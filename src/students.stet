@@ -75,7 +75,11 @@ fn check_same_school(student: Student, school_id: Int) {
 
 fn list_usage(user: User, edit tx: Tx, id: Int, paging: Paging) -> Page<Usage> {
   _ = tablets.find(user, edit tx, id)
-  tx.page<Usage>(access.usage(user).where("tablet_id = {id}"), "id", paging.page())
+  tx.page<Usage>(
+    access.usage(user).where("tablet_id = {id}"),
+    "started_at, student_id",
+    paging.page(),
+  )
 }
 
 fn assign(user: User, edit tx: Tx, id: Int, student_id: Int) {

@@ -1,3 +1,4 @@
+import json
 import keys
 import server/scenarios
 import ./district {
@@ -45,5 +46,26 @@ test "students stay within their school, and a teacher sees only their own" {
         .status()
       == 204
     expect lincoln.teacher.get("/students").int_at("items.size") == 0
+  })
+}
+
+test "a tablet's students are paged oldest first, with no id that would count hidden ones" {
+  with_server(() => {
+    lincoln = add_site("LIN")
+    tablet = add_tablet(add_cart(lincoln.classroom, 1), "A")
+    (ann, bo) = (add_student(lincoln.classroom, "Ann"), add_student(lincoln.classroom, "Bo"))
+    for student in [bo, ann, bo] {
+      lend(tablet, student)
+      expect admin().delete("/tablets/{tablet}/students/{student}").status() == 204
+    }
+
+    var after = ""
+    for student in [bo, ann, bo] {
+      page = lincoln.technician.get("/tablets/{tablet}/students?limit=1&after={after}")
+      expect page.int_at("items.0.student_id") == student and not page.body.contains(`"id"`)
+      after = json.parse(page.body).at("next").opt_text() else ""
+    }
+
+    expect after.is_empty()
   })
 }

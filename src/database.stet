@@ -208,5 +208,40 @@ pub Migrations is db.Schema {
         """,
     ),
     db_rules.on_update("transfers_end_once", "transfer", "old.status = 'pending'"),
+    // The builds from before these three rules keep them too.
+    db_rules.on_update(
+      "tablets_move_when_accepted",
+      "tablet",
+      """
+        (new.school_id = old.school_id and new.cart_id = old.cart_id and new.slot = old.slot)
+          or exists (
+            select 1 from transfer
+            where id = old.transfer_id and status = 'accepted' and to_school_id = new.school_id)
+        """,
+    ).ignorable(),
+    db_rules.on_update(
+      "carts_move_when_accepted",
+      "cart",
+      """
+        new.classroom_id = old.classroom_id
+          or exists (
+            select 1 from transfer
+            where id = old.transfer_id and status = 'accepted' and to_school_id = new.school_id)
+        """,
+    ).ignorable(),
+    db_rules.on_update(
+      "receiver_accepts_it_all",
+      "transfer",
+      """
+        new.status <> 'accepted' or (
+          exists (
+            select 1 from account
+            where id = new.decided_by and role = 'technician' and school_id = new.to_school_id)
+          and not exists (select 1 from cart where id = new.cart_id and school_id <> new.to_school_id)
+          and not exists (
+            select 1 from transfer_item join tablet on tablet.id = transfer_item.tablet_id
+            where transfer_item.transfer_id = new.id and tablet.school_id <> new.to_school_id))
+        """,
+    ).ignorable(),
   ]
 }

@@ -3,8 +3,10 @@ import keys
 import sql
 import server/scenarios
 import server/test_db
+import ./access
 import ./district {
-  add_app, add_cart, add_site, add_student, add_tablet, buy, lend, test_keys, with_server,
+  Site, created, offer_cart, offer_tablets, add_classroom, admin, add_app, add_cart, add_site,
+  add_student, add_tablet, buy, lend, test_keys, with_server,
 }
 
 with scenarios, Keys, keys.KeyChecks = test_keys()
@@ -17,13 +19,34 @@ fn outcome(write: Sql) -> Text {
   }
 }
 
+// Returns a statement that makes `change` while it has `account` accept each pending transfer.
+fn accepting(account: Int, change: Sql) -> Sql {
+  """
+    with ended as (update transfer set status = 'accepted', decided_by = {account} where status = 'pending')
+    {change}
+    """
+}
+
+// Offers a tablet to a school, and returns a statement that accepts it into a new cart.
+fn move_to(site: Site, tablet: Int) -> Sql {
+  _ = created(offer_tablets(admin(), [tablet], site.id))
+  accepting(site.technician_id, """
+    update tablet set school_id = {site.id}, cart_id = {add_cart(site.classroom, 1)}, slot = 1
+    where id = {tablet}
+    """)
+}
+
 test "the database keeps each tablet in a slot of its own" {
   with_server(() => {
-    cart = add_cart(add_site("LIN").classroom, 3)
-    _ = (add_tablet(cart, "A"), add_tablet(cart, "B"))
-    expect outcome("update tablet set slot = 1 where serial = 'B'").contains("one_per_slot")
-    expect outcome("update tablet set slot = 4 where serial = 'B'").contains("slots_exist")
-    expect outcome("update tablet set slot = 3 where serial = 'B'") == "saved"
+    lincoln = add_site("LIN")
+    (cart, tom) = (add_cart(lincoln.classroom, 3), lincoln.technician_id)
+    (_, b) = (add_tablet(cart, "A"), add_tablet(cart, "B"))
+    _ = created(offer_tablets(admin(), [b], lincoln.id))
+    expect outcome(accepting(tom, "update tablet set slot = 1 where id = {b}"))
+      .contains("one_per_slot")
+    expect outcome(accepting(tom, "update tablet set slot = 4 where id = {b}"))
+      .contains("slots_exist")
+    expect outcome(accepting(tom, "update tablet set slot = 3 where id = {b}")) == "saved"
   })
 }
 
@@ -41,18 +64,16 @@ test "the database keeps licenses with their owners, and within what was purchas
     expect outcome("insert into seat values ({b}, {math}, {lincolns})").contains("are_purchased")
     expect outcome("update license set purchased = 0 where id = {lincolns}")
       .contains("are_purchased")
-    expect outcome("""
-      update tablet set school_id = {maple.id}, cart_id = {there}, slot = 2 where id = {a}
-      """)
-      .contains("stay_with_owner")
+    expect outcome(move_to(maple, a)).contains("stay_with_owner")
   })
 }
 
 test "the database lets a tablet change schools only once its assignments are sealed, for good" {
   with_server(() => {
     (lincoln, maple) = (add_site("LIN"), add_site("MAP"))
-    lend(add_tablet(add_cart(lincoln.classroom, 1), "A"), add_student(lincoln.classroom, "Ann"))
-    move: Sql = "update tablet set school_id = {maple.id}, cart_id = {add_cart(maple.classroom, 1)}"
+    tablet = add_tablet(add_cart(lincoln.classroom, 1), "A")
+    lend(tablet, add_student(lincoln.classroom, "Ann"))
+    move = move_to(maple, tablet)
 
     expect outcome("update assignment set ended_at = now()") == "saved"
     expect outcome(move).contains("students_stay_behind")
@@ -66,7 +87,7 @@ test "the database lets a tablet change schools only without its local settings"
   with_server(() => {
     (lincoln, maple) = (add_site("LIN"), add_site("MAP"))
     tablet = add_tablet(add_cart(lincoln.classroom, 1), "A")
-    move: Sql = "update tablet set school_id = {maple.id}, cart_id = {add_cart(maple.classroom, 1)}"
+    move = move_to(maple, tablet)
 
     district.configure("/tablets/{tablet}/settings/local", `{"lock_screen":"Ann's tablet"}`)
     expect outcome(move).contains("local_settings_stay_behind")
@@ -78,8 +99,62 @@ test "the database lets a tablet change schools only without its local settings"
 test "the database lets a transfer end only once" {
   with_server(() => {
     lincoln = add_site("LIN")
-    _ = district.offer_cart(lincoln.technician, add_cart(lincoln.classroom, 1), lincoln.id)
+    _ = offer_cart(lincoln.technician, add_cart(lincoln.classroom, 1), lincoln.id)
     expect outcome("update transfer set status = 'canceled'") == "saved"
-    expect outcome("update transfer set status = 'accepted'").contains("transfers_end_once")
+    expect outcome("update transfer set status = 'accepted', decided_by = {lincoln.technician_id}")
+      .contains("transfers_end_once")
+  })
+}
+
+test "the database lets a tablet move only as its own transfer is accepted" {
+  with_server(() => {
+    (lincoln, maple) = (add_site("LIN"), add_site("MAP"))
+    (from, spare, to) =
+      (add_cart(lincoln.classroom, 3), add_cart(lincoln.classroom, 2), add_cart(maple.classroom, 2))
+    (a, _) = (add_tablet(from, "A"), add_tablet(from, "B"))
+    _ = created(offer_tablets(admin(), [a], maple.id))
+    move_both: Sql = "update tablet set school_id = {maple.id}, cart_id = {to}"
+    move: Sql = "{move_both} where id = {a}"
+
+    refused: List<Sql> = [
+      "update tablet set slot = 3 where id = {a}",
+      "update tablet set cart_id = {spare}",
+      move,
+      accepting(maple.technician_id, move_both),
+    ]
+    for write in refused { expect outcome(write).contains("tablets_move_when_accepted") }
+    expect outcome(accepting(maple.technician_id, move)) == "saved"
+  })
+}
+
+test "the database lets a cart move only as its transfer is accepted" {
+  with_server(() => {
+    lincoln = add_site("LIN")
+    cart = add_cart(lincoln.classroom, 1)
+    move: Sql = "update cart set classroom_id = {add_classroom(lincoln, "LIB")}"
+    expect outcome(move).contains("carts_move_when_accepted")
+    _ = created(offer_cart(admin(), cart, lincoln.id))
+    expect outcome(move).contains("carts_move_when_accepted")
+    expect outcome(accepting(lincoln.technician_id, move)) == "saved"
+  })
+}
+
+test "the database lets only the receiving technician accept, and only if everything arrives" {
+  with_server(() => {
+    (lincoln, maple) = (add_site("LIN"), add_site("MAP"))
+    (from, to) = (add_cart(lincoln.classroom, 2), add_cart(maple.classroom, 2))
+    (a, b) = (add_tablet(from, "A"), add_tablet(from, "B"))
+    _ = created(offer_tablets(admin(), [a, b], maple.id))
+    move: Sql = "update tablet set school_id = {maple.id}, cart_id = {to}"
+    for other in [access.first_admin_id, lincoln.technician_id, maple.teacher_id] {
+      expect outcome(accepting(other, move)).contains("receiver_accepts_it_all")
+    }
+
+    tom = maple.technician_id
+    expect outcome(accepting(tom, "{move} where id = {a}")).contains("receiver_accepts_it_all")
+    expect outcome(accepting(tom, move)) == "saved"
+
+    _ = created(offer_cart(admin(), from, maple.id))
+    expect outcome(accepting(tom, "select 1")).contains("receiver_accepts_it_all")
   })
 }

@@ -50,6 +50,7 @@ pub fn with_id(field: Str, id: Int) -> Text { json.object().put(field, id).finis
 pub data Site {
   id: Int,
   technician: TestClient,
+  technician_id: Int,
   teacher: TestClient,
   teacher_id: Int,
   classroom: Int,
@@ -57,12 +58,20 @@ pub data Site {
 
 pub fn add_site(code: Str) -> Site {
   id = add_school(code)
-  technician = add_person("{code} technician", :technician, id).client
+  technician = add_person("{code} technician", :technician, id)
   teacher = add_person("{code} teacher", :teacher, id)
-  classroom = created(technician.post("/classrooms", new_classroom(id, "101")))
-  taught = technician.put("/classrooms/{classroom}/teacher", with_id("teacher_id", teacher.id))
+  classroom = created(technician.client.post("/classrooms", new_classroom(id, "101")))
+  taught =
+    technician.client.put("/classrooms/{classroom}/teacher", with_id("teacher_id", teacher.id))
   expect taught.status() == 204
-  Site { id, technician, teacher: teacher.client, teacher_id: teacher.id, classroom }
+  Site {
+    id,
+    technician: technician.client,
+    technician_id: technician.id,
+    teacher: teacher.client,
+    teacher_id: teacher.id,
+    classroom,
+  }
 }
 
 fn new_classroom(school_id: Int, code: Str) -> Text {

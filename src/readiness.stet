@@ -6,9 +6,11 @@ import server/http
 import server/verbs { Verbs }
 import ./access { Holding, User }
 import ./api { Paging }
+import ./apps { App }
 import ./checklist { Equipment, Needs }
 import ./classrooms
-import ./configuration { Own }
+import ./configuration { Inherited, Own }
+import ./layers { Key }
 import ./tablets { Tablet }
 
 pub fn add_routes(edit router: http.Router<Text>) {
@@ -36,18 +38,59 @@ fn show_readiness(user: User, edit tx: Tx, id: Int, paging: Paging) -> Page<Read
     where tablet_id = any({ids}) and student.classroom_id = {id}
     """)
 
-  items = page.items.map(each => {
-    tablet = each.tablet
-    verdict = checklist.judge(needs, Equipment {
-      app_ids: holdings
-        .filter(held => held.tablet_id == tablet.id)
-        .map(held => held.license.app_id),
-      settings: inherited.under(each.own).effective(),
-      has_student: with_student.has(tablet.id),
-    })
+  items = page.items.map(row => assess(row, needs, inherited, holdings, with_student))
+  Page { items, next: page.next }
+}
 
-    Readiness { tablet, is_ready: verdict.is_ready, lacks: verdict.lacks }
+spec fn holds_app(holdings: [Holding], tablet_id: Int, app_id: Int) -> Bool {
+  any held in holdings {
+    held.tablet_id == tablet_id and held.license.app_id == app_id
+  }
+}
+
+spec fn is_set(key: Key, inherited: Inherited, own: Own) -> Bool {
+  inherited.district.value.has(key)
+    or inherited.school.value.has(key)
+    or inherited.classroom.value.has(key)
+    or own.local_settings.value.has(key)
+    or own.device_settings.value.has(key)
+}
+
+// `holdings` and `with_student` are about all of the page's tablets.
+fn assess(
+  row: TabletRow,
+  needs: Needs,
+  inherited: Inherited,
+  holdings: [Holding],
+  with_student: [Int],
+) -> Readiness {
+  claim result.tablet == row.tablet
+
+  // It's ready exactly when it has everything itself. What another tablet has never counts.
+  claim result.is_ready
+    == (needs.apps.all(app => holds_app(holdings, row.tablet.id, app.id))
+      and needs.settings.all(key => is_set(key, inherited, row.own))
+      and (with_student.has(row.tablet.id) or not needs.student))
+
+  // All that it lacks is listed, and nothing else.
+  claim every app: App {
+    result.lacks.apps.has(app)
+      == (needs.apps.has(app) and not holds_app(holdings, row.tablet.id, app.id))
+  }
+
+  claim every key: Key {
+    result.lacks.settings.has(key)
+      == (needs.settings.has(key) and not is_set(key, inherited, row.own))
+  }
+
+  claim result.lacks.student == (needs.student and not with_student.has(row.tablet.id))
+
+  tablet = row.tablet
+  verdict = checklist.judge(needs, Equipment {
+    app_ids: holdings.filter(held => held.tablet_id == tablet.id).map(held => held.license.app_id),
+    settings: inherited.under(row.own).effective(),
+    has_student: with_student.has(tablet.id),
   })
 
-  Page { items, next: page.next }
+  Readiness { tablet, is_ready: verdict.is_ready, lacks: verdict.lacks }
 }

@@ -1,168 +1,414 @@
 // Runs generated steps on both the server and a plain model, which calls none of the server's code.
+import json { Json }
 import keys
-import server/scenarios
+import server/scenarios { Reply, TestClient }
 import ./district {
-  Site, accept_cart, accept_tablets, add_app, add_cart, add_classroom, add_site, add_student,
-  add_tablet, admin, buy, created, held, ids_at, offer_cart, offer_tablets, set_apps, test_keys,
+  Buyer, Site, add_app, add_cart, add_classroom, add_site, add_student, add_tablet, admin, buy,
+  created, held, ids_at, offer_cart, offer_tablets, purchase, refusal, set_apps, test_keys,
   users_of, with_id, with_server,
 }
 
 with scenarios, Keys, keys.KeyChecks = test_keys()
 
-// There are two schools, three rooms, three carts of two slots, three tablets and one app. Each is
-// known by its position, and its id is one more. Every room has one student, and needs the app.
-type Index = Int where 0 <= it <= 2
+// ## The district
 
-const school_of_room = [0, 0, 1]
-const room_names: List<Text> = ["LIN-101", "LIN-202", "MAP-101"]
+// There are three each of rooms, carts, apps and students, so that steps often name the same one.
+type Id = Int where 1 <= it <= 3
+const ids = [1, 2, 3]
 
-// Each school's license is at that school's position, and then comes the district's.
-const districts = 2
+type School = Int where 1 <= it <= 2
+const cart_size = 3
+
+// One of the four tablets, or of the pending offers, by its position.
+type Which = Int where 0 <= it <= 3
+type Several = List<Which> where 1 <= it.size <= 3
+
+table school_of(room: Int) -> Int {
+  1..=2 => 1
+  else  => 2
+}
+
+table name_of(room: Int) -> Str {
+  1    => "LIN-101"
+  2    => "LIN-202"
+  else => "MAP-101"
+}
+
+// Every app has a license for each school, whose id is the owner's, and one for the district.
+const the_district = 3
+
+fn shared_license(app: Int, owner: Int) -> Int { (app - 1) * 3 + owner }
+
+data License { buyer: Buyer, purchased: Int }
+data Use { student: Int, is_over: Bool = false }
+data Room { apps: Set<Int> }
+
+data Tablet {
+  id: Int,
+  cart: Int,
+  slot: Int,
+  seats: Map<Int, Int> = Map(),  // Its license for each app
+  uses: List<Use> = [],
+}
+
+data Offer { id: Int, from: Int, to: Int, cart: Int?, tablets: List<Int> }
+
+data Model {
+  sites: List<Site>,
+  rooms: Map<Int, Room> = Map(),
+  room_of_cart: Map<Int, Int> = Map(),
+  room_of_student: Map<Int, Int> = Map(),
+  licenses: Map<Int, License> = Map(),
+  tablets: List<Tablet> = [],
+  offers: List<Offer> = [],
+}
+
+fn Model.technician(self, school: Int) -> TestClient { @sites[school - 1].technician }
+fn Model.room(self, tablet: Int) -> Int { @room_of_cart[@tablets[tablet].cart] }
+fn Model.school(self, tablet: Int) -> Int { school_of(@room(tablet)) }
+fn Model.keeper(self, tablet: Int) -> TestClient { @technician(@school(tablet)) }
+fn Model.path(self, tablet: Int) -> Text { "/tablets/{@tablets[tablet].id}" }
+
+fn Model.in_order(self, tablets: [Int]) -> List<Int> {
+  tablets.sorted_by(i => (@tablets[i].cart, @tablets[i].slot))
+}
+
+fn Model.in_cart(self, cart: Int) -> List<Int> {
+  @in_order([0, 1, 2, 3].filter(i => @tablets[i].cart == cart))
+}
+
+fn Model.empty_slots(self, cart: Int) -> List<Int> {
+  ids.filter(slot => not @tablets.any(each => each.cart == cart and each.slot == slot))
+}
+
+fn Model.is_offered(self, tablet: Int) -> Bool { @offers.any(each => each.tablets.has(tablet)) }
+fn Model.is_cart_offered(self, cart: Int) -> Bool { @offers.any(each => each.cart == cart) }
+
+fn Model.assigned(self, license: Int) -> Int {
+  @tablets.count(each => each.seats.values().has(license))
+}
+
+fn Model.has_free_seat(self, license: Int) -> Bool {
+  @assigned(license) < @licenses[license].purchased
+}
+
+fn Model.missing_apps(self, tablet: Int) -> List<Int> {
+  ids.filter(app => @rooms[@room(tablet)].apps.has(app) and not @tablets[tablet].seats.has(app))
+}
+
+fn Model.held(self, tablet: Int) -> List<Int> {
+  ids.filter_map(app => @tablets[tablet].seats.get(app))
+}
+
+// ## Steps
 
 type Step =
-  | move_cart(cart: Index, room: Index)
-  | move_tablet(tablet: Index, cart: Index)
-  | fill(cart: Index)
-  | lend(tablet: Index, student: Index)
-  | purchase(license: Index, seats: Index)
+  | offer_cart(cart: Id, to: School)
+  | offer_tablets(tablets: Several, to: School)
+  | accept(offer: Which, place: Id)
+  | call_off(offer: Which, by_sender: Bool)
+  | move_cart(cart: Id, room: Id)
+  | move_tablets(tablets: Several, cart: Id)
+  | fill(cart: Id)
+  | trim(cart: Id)
+  | purchase(app: Id, owner: Id, seats: Which)
+  | buy_for_device(tablet: Which, app: Id)
+  | give(tablet: Which, app: Id, owner: Id)
+  | take_back(tablet: Which, app: Id)
+  | lend(tablet: Which, student: Id)
+
+// Takes the step in the model and on the server, and expects both to allow it or both to refuse.
+fn Model.take_step(edit self, step: Step) {
+  match step {
+    :offer_cart(cart, to) => _ = @offer_cart(cart, to)
+    :offer_tablets(tablets, to) => _ = @offer_tablets(tablets, to)
+    :accept(offer, place) => if not @offers.is_empty() { @accept(offer % @offers.size, place) }
+    :call_off(offer, by_sender) => if not @offers.is_empty() {
+      @call_off(offer % @offers.size, by_sender)
+    }
+    :move_cart(cart, room) => if @offer_cart(cart, school_of(room)) {
+      @accept(@offers.size - 1, room)
+    }
+    :move_tablets(tablets, cart) => if @offer_tablets(tablets, school_of(@room_of_cart[cart])) {
+      @accept(@offers.size - 1, cart)
+    }
+    :fill(cart) => @fill(cart)
+    :trim(cart) => @trim(cart)
+    :purchase(app, owner, seats) => @purchase(shared_license(app, owner), seats)
+    :buy_for_device(tablet, app) => @buy_for_device(tablet, app)
+    :give(tablet, app, owner) => @give(tablet, app, owner)
+    :take_back(tablet, app) => @take_back(tablet, app)
+    :lend(tablet, student) => @lend(tablet, student)
+  }
+}
+
+// Expects the first refusal whose condition is true, or else success. Returns true for success.
+fn succeeds_unless(reply: Reply, refusals: [(Bool, Str)]) -> Bool {
+  if refusals.first_where(each => each.0) is some((_, expected)) {
+    expect expected == if reply.status() == 409 { refusal(reply) } else { "{reply.status()}" }
+    return false
+  }
+
+  expect reply.status() is 200 | 201 | 204
+  true
+}
+
+// ## Transfers
+
+fn Model.offer_cart(edit self, cart: Int, to: Int) -> Bool {
+  (from, tablets) = (school_of(@room_of_cart[cart]), @in_cart(cart))
+  reply = offer_cart(@technician(from), cart, to)
+  is_taken = @is_cart_offered(cart) or tablets.any(i => @is_offered(i))
+  if not succeeds_unless(reply, [(is_taken, "409 in_transfer")]) { return false }
+  @offers.push(Offer { id: created(reply), from, to, cart, tablets })
+  true
+}
+
+fn Model.offer_tablets(edit self, chosen: Several, to: Int) -> Bool {
+  (from, tablets) = (@school(chosen[0]), [0, 1, 2, 3].filter(i => chosen.has(i)))
+  reply = offer_tablets(@technician(from), chosen.map(i => @tablets[i].id), to)
+  is_offered = succeeds_unless(reply, [
+    (tablets.any(i => @school(i) != from), "404"),
+    (tablets.any(i => @is_offered(i)), "409 in_transfer"),
+  ])
+  if is_offered {
+    @offers.push(Offer { id: created(reply), from, to, cart: none, tablets })
+  }
+
+  is_offered
+}
+
+fn Model.call_off(edit self, at: Int, by_sender: Bool) {
+  offer = @offers.remove(at)
+  (school, verb) = if by_sender { (offer.from, "cancel") } else { (offer.to, "decline") }
+  expect @technician(school).post("/transfers/{offer.id}/{verb}", "").status() == 204
+}
+
+// `place` is a room for a whole cart, and a cart for loose tablets.
+fn Model.accept(edit self, at: Int, place: Int) {
+  offer = copy @offers[at]
+  (tom, tablets) = (@technician(offer.to), @in_order(offer.tablets))
+  field = if offer.cart is none { "cart_id" } else { "classroom_id" }
+  previewed = tom.get("/transfers/{offer.id}/preview?{field}={place}")
+  reply = tom.post("/transfers/{offer.id}/accept", with_id(field, place))
+  expect reply.body == previewed.body
+
+  if offer.cart is some(cart) {
+    if not succeeds_unless(reply, [(school_of(place) != offer.to, "404")]) { return }
+    @room_of_cart[cart] = place
+  } else {
+    slots = @empty_slots(place)
+    is_accepted = succeeds_unless(reply, [
+      (school_of(@room_of_cart[place]) != offer.to, "404"),
+      (tablets.any(i => @tablets[i].cart == place), "409 already_there"),
+      (@is_cart_offered(place), "409 in_transfer"),
+      (slots.size < tablets.size, "409 no_room"),
+    ])
+    if not is_accepted { return }
+    for n, i in tablets {
+      @tablets[i].cart = place
+      @tablets[i].slot = slots[n]
+    }
+  }
+
+  _ = @offers.remove(at)
+  expect reply.int_at("tablets.size") == tablets.size
+  for n, i in tablets { @arrive(i, offer, reply, "tablets.{n}") }
+}
+
+// Settles a tablet in its new place, and expects the reply to say the same at `path`.
+fn Model.arrive(edit self, tablet: Int, offer: Offer, reply: Reply, path: Str) {
+  before = @held(tablet)
+  if offer.from != offer.to {
+    @tablets[tablet].uses.clear()
+    @tablets[tablet].seats.retain((app, license) => license != shared_license(app, offer.from))
+  }
+
+  room = @room(tablet)
+  for edit use in @tablets[tablet].uses {
+    if @room_of_student[use.student] != room { use.is_over = true }
+  }
+
+  kept = @held(tablet)
+  @license(tablet)
+
+  students = @tablets[tablet].uses.filter(use => not use.is_over).map(use => use.student)
+  expect reply.int_at("{path}.id") == @tablets[tablet].id
+  expect reply.json_at("{path}.kept_student_ids") == json.encode(students.sorted())
+  expect ids_at(reply, "{path}.licenses.kept") == kept
+  expect ids_at(reply, "{path}.licenses.released") == before.filter(id => not kept.has(id))
+  expect ids_at(reply, "{path}.licenses.assigned") == @held(tablet).filter(id => not kept.has(id))
+  expect reply.json_at("{path}.licenses.missing_app_ids") == json.encode(@missing_apps(tablet))
+}
+
+// ## Licenses
+
+fn Model.license(edit self, tablet: Int) {
+  for app in @missing_apps(tablet) {
+    choices = [shared_license(app, @school(tablet)), shared_license(app, the_district)]
+    if choices.first_where(id => @has_free_seat(id)) is some(id) {
+      @tablets[tablet].seats[app] = id
+    }
+  }
+}
+
+fn Model.fill(edit self, cart: Int) {
+  expect admin().post("/carts/{cart}/assign-licenses", "").status() == 200
+  for tablet in @in_cart(cart) { @license(tablet) }
+}
+
+fn Model.trim(edit self, cart: Int) {
+  room = @room_of_cart[cart]
+  path = "/carts/{cart}/release-unneeded-licenses"
+  expect @technician(school_of(room)).post(path, "").status() == 200
+  for tablet in @in_cart(cart) {
+    for app in ids.filter(app => not @rooms[room].apps.has(app) and not @owns(tablet, app)) {
+      _ = @tablets[tablet].seats.swap_remove(app)
+    }
+  }
+}
+
+fn Model.owns(self, tablet: Int, app: Int) -> Bool {
+  @tablets[tablet].seats.get(app) is some(id) and @licenses[id].buyer is :device(_)
+}
+
+fn Model.purchase(edit self, license: Int, seats: Int) {
+  reply = admin().patch("/licenses/{license}", with_id("purchased", seats))
+  if succeeds_unless(reply, [(seats < @assigned(license), "409 seats_in_use")]) {
+    @licenses[license].purchased = seats
+  }
+}
+
+fn Model.buy_for_device(edit self, tablet: Int, app: Int) {
+  buyer = Buyer.device(@tablets[tablet].id)
+  reply = @keeper(tablet).post("/licenses", purchase(app, buyer, 1))
+  if succeeds_unless(reply, [(@owns(tablet, app), "409 license_exists")]) {
+    @licenses[created(reply)] = License { buyer, purchased: 1 }
+    @tablets[tablet].seats[app] = created(reply)
+  }
+}
+
+fn Model.give(edit self, tablet: Int, app: Int, owner: Int) {
+  (license, current) = (shared_license(app, owner), @tablets[tablet].seats.get(app))
+  is_given = succeeds_unless(admin().put("{@path(tablet)}/licenses/{license}", ""), [
+    (owner != the_district and owner != @school(tablet), "409 other_school"),
+    (current is not none and current != license, "409 already_licensed"),
+    (current is none and not @has_free_seat(license), "409 no_seats"),
+  ])
+  if is_given { @tablets[tablet].seats[app] = license }
+}
+
+// A device's own license can't be released, so it's removed.
+fn Model.take_back(edit self, tablet: Int, app: Int) {
+  license = @tablets[tablet].seats.get(app) else return
+  reply = @keeper(tablet).delete("{@path(tablet)}/licenses/{license}")
+  if not succeeds_unless(reply, [(@owns(tablet, app), "409 device_license")]) {
+    expect @keeper(tablet).delete("/licenses/{license}").status() == 204
+    _ = @licenses.swap_remove(license)
+  }
+
+  _ = @tablets[tablet].seats.swap_remove(app)
+}
+
+// ## Students
+
+fn Model.lend(edit self, tablet: Int, student: Int) {
+  reply = admin().put("{@path(tablet)}/students/{student}", "")
+  is_elsewhere = school_of(@room_of_student[student]) != @school(tablet)
+  if succeeds_unless(reply, [(is_elsewhere, "409 other_school")]) {
+    _ = @tablets[tablet].uses.push_unique(Use { student })
+  }
+}
+
+// ## Comparing
+
+data Stock is Json { id: Int, purchased: Int, assigned: Int }
+
+fn Model.compare(self) {
+  for room in ids {
+    shown = @technician(school_of(room)).get("/classrooms/{room}/readiness")
+    here = ids.filter(cart => @room_of_cart[cart] == room).flat_map(cart => @in_cart(cart))
+    expect shown.int_at("items.size") == here.size
+    for n, i in here { @compare_tablet(i, shown, "items.{n}") }
+  }
+
+  expect json.decode<List<Stock>>(admin().get("/licenses").json_at("items"))
+    == @licenses.keys()
+      .sorted()
+      .map(id => Stock { id, purchased: @licenses[id].purchased, assigned: @assigned(id) })
+  expect ids_at(admin().get("/transfers?status=pending"), "items") == @offers.map(each => each.id)
+}
+
+fn Model.compare_tablet(self, i: Int, shown: Reply, path: Str) {
+  tablet = @tablets[i]
+  expect shown.int_at("{path}.tablet.id") == tablet.id
+  expect shown.int_at("{path}.tablet.slot") == tablet.slot
+  expect shown.text_at("{path}.tablet.name") == "{name_of(@room(i))}-C{tablet.cart}-0{tablet.slot}"
+  expect ids_at(shown, "{path}.lacks.apps") == @missing_apps(i)
+  expect shown.json_at("{path}.is_ready") == "{@missing_apps(i).is_empty()}"
+  expect held(tablet.id) == @held(i)
+  expect users_of(@keeper(i), tablet.id) == tablet.uses.map(use => {
+    if use.is_over { "S{use.student} (ended)" } else { "S{use.student}" }
+  })
+}
+
+// ## Tests
+
+// Each room starts with a cart and a student, and needs every app but the one that has its own id.
+fn set_up() -> Model {
+  lincoln = add_site("LIN")
+  _ = add_classroom(lincoln, "202")
+  var model = Model { sites: [lincoln, add_site("MAP")] }
+  for app in ids {
+    _ = add_app("App {app}")
+    for buyer in [Buyer.school(1), :school(2), :district] {
+      model.licenses[buy(app, buyer, 1)] = License { buyer, purchased: 1 }
+    }
+  }
+
+  for room in ids {
+    apps = ids.filter(app => app != room)
+    set_apps(room, apps)
+    model.rooms[room] = Room { apps: Set.of(apps) }
+    model.room_of_cart[add_cart(room, cart_size)] = room
+    model.room_of_student[add_student(room, "S{room}")] = room
+  }
+
+  for (cart, slot) in [(1, 1), (1, 2), (2, 1), (3, 1)] {
+    model.tablets.push(Tablet { id: add_tablet(cart, "C{cart}S{slot}"), cart, slot })
+  }
+
+  // These give the first moves something to leave behind, and something to take along.
+  opening: List<Step> = [:fill(1), :buy_for_device(0, 1), :lend(0, 1), :lend(0, 2)]
+  for step in opening { model.take_step(step) }
+  model
+}
+
+fn play(steps: [Step]) {
+  with_server(() => {
+    var model = set_up()
+    for step in steps {
+      model.take_step(step)
+      model.compare()
+    }
+  })
+}
 
 type Steps = List<Step> where it.size <= 12
 
-data Use { student: Int, is_over: Bool = false }
-data Tablet { cart: Int, slot: Int, license: Int? = none, uses: List<Use> = [] }
-data Model { room_of_cart: List<Int>, tablets: List<Tablet>, purchased: List<Int> }
-
-fn Model.room(self, tablet: Int) -> Int { @room_of_cart[@tablets[tablet].cart] }
-fn Model.school(self, tablet: Int) -> Int { school_of_room[@room(tablet)] }
-fn Model.assigned(self, license: Int) -> Int { @tablets.count(each => each.license == license) }
-
-fn Model.in_cart(self, cart: Int) -> List<Int> {
-  [0, 1, 2].filter(i => @tablets[i].cart == cart).sorted_by(i => @tablets[i].slot)
-}
-
-fn Model.fill(edit self, tablet: Int) {
-  if @tablets[tablet].license is not none { return }
-  for license in [@school(tablet), districts] {
-    if @assigned(license) < @purchased[license] {
-      @tablets[tablet].license = license
-      return
-    }
-  }
-}
-
-fn Model.arrive(edit self, tablet: Int, from_school: Int) {
-  (room, school) = (@room(tablet), @school(tablet))
-  edit it = @tablets[tablet]
-  if school != from_school {
-    it.uses.clear()
-    if it.license == from_school { it.license = none }
-  }
-
-  for edit use in it.uses {
-    if use.student != room { use.is_over = true }
-  }
-
-  @fill(tablet)
-}
-
-// Takes the step in the model and on the server, and expects both to allow it or both to refuse.
-fn Model.take_step(edit self, sites: [Site], step: Step) {
-  match step {
-    :move_cart(cart, room) => {
-      (from, to) = (school_of_room[@room_of_cart[cart]], sites[school_of_room[room]])
-      id = created(offer_cart(sites[from].technician, cart + 1, to.id))
-      expect accept_cart(to.technician, id, room + 1).status() == 200
-      @room_of_cart[cart] = room
-      for tablet in @in_cart(cart) { @arrive(tablet, from) }
-    }
-    :move_tablet(tablet, cart) => {
-      (from, to) = (@school(tablet), sites[school_of_room[@room_of_cart[cart]]])
-      id = created(offer_tablets(sites[from].technician, [tablet + 1], to.id))
-      status = accept_tablets(to.technician, id, cart + 1).status()
-      inside = @in_cart(cart)
-      if inside.size == 2 or inside.has(tablet) {
-        expect status == 409 and to.technician.post("/transfers/{id}/decline", "").status() == 204
-        return
-      }
-
-      expect status == 200
-      @tablets[tablet].slot = if inside.any(other => @tablets[other].slot == 1) { 2 } else { 1 }
-      @tablets[tablet].cart = cart
-      @arrive(tablet, from)
-    }
-    :fill(cart) => {
-      expect admin().post("/carts/{cart + 1}/assign-licenses", "").status() == 200
-      for tablet in @in_cart(cart) { @fill(tablet) }
-    }
-    :lend(tablet, student) => {
-      is_allowed = school_of_room[student] == @school(tablet)
-      status = admin().put("/tablets/{tablet + 1}/students/{student + 1}", "").status()
-      expect status == if is_allowed { 204 } else { 409 }
-      if is_allowed { _ = @tablets[tablet].uses.push_unique(Use { student }) }
-    }
-    :purchase(license, seats) => {
-      is_allowed = seats >= @assigned(license)
-      status = admin().patch("/licenses/{license + 1}", with_id("purchased", seats)).status()
-      expect status == if is_allowed { 204 } else { 409 }
-      if is_allowed { @purchased[license] = seats }
-    }
-  }
-}
-
-fn Model.compare(self, sites: [Site]) {
-  for room in 0..3 {
-    technician = sites[school_of_room[room]].technician
-    shown = technician.get("/classrooms/{room + 1}/readiness")
-    here = [0, 1, 2].filter(cart => @room_of_cart[cart] == room).flat_map(cart => @in_cart(cart))
-    expect shown.int_at("items.size") == here.size
-    for at, i in here {
-      tablet = @tablets[i]
-      expect shown.int_at("items.{at}.tablet.id") == i + 1
-      expect shown.text_at("items.{at}.tablet.name")
-        == "{room_names[room]}-C{tablet.cart + 1}-0{tablet.slot}"
-      expect shown.json_at("items.{at}.is_ready") == "{tablet.license is not none}"
-      expect held(i + 1).first() == tablet.license.map(license => license + 1)
-      expect users_of(technician, i + 1) == tablet.uses.map(use => {
-        if use.is_over { "S{use.student} (ended)" } else { "S{use.student}" }
-      })
-    }
-  }
-}
-
-fn set_up() -> List<Site> {
-  (lincoln, app) = (add_site("LIN"), add_app("Math"))
-  _ = add_classroom(lincoln, "202")
-  maple = add_site("MAP")
-  for room in 1..=3 {
-    set_apps(room, [app])
-    _ = (add_cart(room, 2), add_student(room, "S{room - 1}"))
-  }
-
-  _ = (add_tablet(1, "A"), add_tablet(1, "B"), add_tablet(3, "C"))
-  _ = (buy(app, :school(lincoln.id), 1), buy(app, :school(maple.id), 1), buy(app, :district, 1))
-  [lincoln, maple]
-}
-
 test "the server agrees with a plain model of the district" (steps: Steps) {
   set_time_limit(10m)
-  with_server(() => {
-    sites = set_up()
-    var model = Model {
-      room_of_cart: [0, 1, 2],
-      tablets: [
-        Tablet { cart: 0, slot: 1 },
-        Tablet { cart: 0, slot: 2 },
-        Tablet { cart: 2, slot: 1 },
-      ],
-      purchased: [1, 1, 1],
-    }
+  play(steps)
+}
 
-    // These give the first moves something to leave behind.
-    opening: List<Step> = [:fill(0), :lend(0, 0), :lend(0, 1)]
-    for step in opening { model.take_step(sites, step) }
-    for step in steps {
-      model.take_step(sites, step)
-      model.compare(sites)
-    }
-  })
+test "what goes with the tablets is worked out when they're accepted, and not when they're offered" {
+  play([
+    :offer_tablets([2, 0], 2),
+    :give(2, 1, 1),
+    :buy_for_device(0, 2),
+    :lend(2, 2),
+    :purchase(2, 2, 0),
+    :fill(3),
+    :accept(0, 3),
+  ])
 }

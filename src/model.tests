@@ -4,16 +4,17 @@ import keys
 import server/scenarios { Reply, TestClient }
 import ./district {
   Buyer, Site, add_app, add_cart, add_classroom, add_site, add_student, add_tablet, admin, buy,
-  created, held, ids_at, offer_cart, offer_tablets, purchase, refusal, set_apps, test_keys,
-  users_of, with_id, with_server,
+  created, held, ids_at, offer_cart, offer_tablets, purchase, refusal, configure, effective,
+  test_keys, users_of, with_id, with_server,
 }
 
 with scenarios, Keys, keys.KeyChecks = test_keys()
 
 // ## The district
 
-// There are three each of rooms, carts, apps and students, so that steps often name the same one.
+// There are three each of rooms, carts, apps, students and settings, so that steps often overlap.
 type Id = Int where 1 <= it <= 3
+type Ids = List<Id> where it.size <= 3
 const ids = [1, 2, 3]
 
 type School = Int where 1 <= it <= 2
@@ -23,7 +24,7 @@ const cart_size = 3
 type Which = Int where 0 <= it <= 3
 type Several = List<Which> where 1 <= it.size <= 3
 
-table school_of(room: Int) -> Int {
+table school_of(room: Int) -> School {
   1..=2 => 1
   else  => 2
 }
@@ -41,14 +42,18 @@ fn shared_license(app: Int, owner: Int) -> Int { (app - 1) * 3 + owner }
 
 data License { buyer: Buyer, purchased: Int }
 data Use { student: Int, is_over: Bool = false }
-data Room { apps: Set<Int> }
+data Room { apps: Set<Int>, keys: Set<Int> = Set(), needs_student: Bool = false }
+
+// A layer of settings, and whose it is.
+type Layer = district | school(School) | classroom(Id) | local(Which) | device(Which)
 
 data Tablet {
   id: Int,
   cart: Int,
   slot: Int,
   seats: Map<Int, Int> = Map(),  // Its license for each app
-  uses: List<Use> = [],
+  uses: List<Use> = [],          // Those since it came to its school
+  sealed: List<Use> = [],
 }
 
 data Offer { id: Int, from: Int, to: Int, cart: Int?, tablets: List<Int> }
@@ -56,18 +61,19 @@ data Offer { id: Int, from: Int, to: Int, cart: Int?, tablets: List<Int> }
 data Model {
   sites: List<Site>,
   rooms: Map<Int, Room> = Map(),
-  room_of_cart: Map<Int, Int> = Map(),
+  room_of_cart: Map<Int, Id> = Map(),
   room_of_student: Map<Int, Int> = Map(),
   licenses: Map<Int, License> = Map(),
   tablets: List<Tablet> = [],
   offers: List<Offer> = [],
+  keys_in: Map<Layer, Set<Int>> = Map(),  // Each setting's value is the path of its layer.
 }
 
 fn Model.technician(self, school: Int) -> TestClient { @sites[school - 1].technician }
-fn Model.room(self, tablet: Int) -> Int { @room_of_cart[@tablets[tablet].cart] }
-fn Model.school(self, tablet: Int) -> Int { school_of(@room(tablet)) }
-fn Model.keeper(self, tablet: Int) -> TestClient { @technician(@school(tablet)) }
-fn Model.path(self, tablet: Int) -> Text { "/tablets/{@tablets[tablet].id}" }
+fn Model.room(self, tablet: Which) -> Id { @room_of_cart[@tablets[tablet].cart] }
+fn Model.school(self, tablet: Which) -> School { school_of(@room(tablet)) }
+fn Model.keeper(self, tablet: Which) -> TestClient { @technician(@school(tablet)) }
+fn Model.path(self, tablet: Which) -> Text { "/tablets/{@tablets[tablet].id}" }
 
 fn Model.in_order(self, tablets: [Int]) -> List<Int> {
   tablets.sorted_by(i => (@tablets[i].cart, @tablets[i].slot))
@@ -81,7 +87,7 @@ fn Model.empty_slots(self, cart: Int) -> List<Int> {
   ids.filter(slot => not @tablets.any(each => each.cart == cart and each.slot == slot))
 }
 
-fn Model.is_offered(self, tablet: Int) -> Bool { @offers.any(each => each.tablets.has(tablet)) }
+fn Model.is_offered(self, tablet: Which) -> Bool { @offers.any(each => each.tablets.has(tablet)) }
 fn Model.is_cart_offered(self, cart: Int) -> Bool { @offers.any(each => each.cart == cart) }
 
 fn Model.assigned(self, license: Int) -> Int {
@@ -92,11 +98,11 @@ fn Model.has_free_seat(self, license: Int) -> Bool {
   @assigned(license) < @licenses[license].purchased
 }
 
-fn Model.missing_apps(self, tablet: Int) -> List<Int> {
+fn Model.missing_apps(self, tablet: Which) -> List<Int> {
   ids.filter(app => @rooms[@room(tablet)].apps.has(app) and not @tablets[tablet].seats.has(app))
 }
 
-fn Model.held(self, tablet: Int) -> List<Int> {
+fn Model.held(self, tablet: Which) -> List<Int> {
   ids.filter_map(app => @tablets[tablet].seats.get(app))
 }
 
@@ -116,6 +122,10 @@ type Step =
   | give(tablet: Which, app: Id, owner: Id)
   | take_back(tablet: Which, app: Id)
   | lend(tablet: Which, student: Id)
+  | hand_in(tablet: Which, student: Id)
+  | move_student(student: Id, room: Id)
+  | configure(layer: Layer, keys: Ids)
+  | set_needs(room: Id, apps: Ids, keys: Ids, student: Bool)
 
 // Takes the step in the model and on the server, and expects both to allow it or both to refuse.
 fn Model.take_step(edit self, step: Step) {
@@ -139,6 +149,11 @@ fn Model.take_step(edit self, step: Step) {
     :give(tablet, app, owner) => @give(tablet, app, owner)
     :take_back(tablet, app) => @take_back(tablet, app)
     :lend(tablet, student) => @lend(tablet, student)
+    :hand_in(tablet, student) => @hand_in(tablet, student)
+    :move_student(student, room) => @move_student(student, room)
+    :configure(layer, chosen) => @configure(layer, chosen)
+    :set_needs(room, apps, chosen, student) =>
+      @set_needs(room, Room { apps: Set.of(apps), keys: Set.of(chosen), needs_student: student })
   }
 }
 
@@ -212,15 +227,19 @@ fn Model.accept(edit self, at: Int, place: Int) {
   }
 
   _ = @offers.remove(at)
+  expect reply.json_at("keeps_local_settings") == "{offer.from == offer.to}"
   expect reply.int_at("tablets.size") == tablets.size
   for n, i in tablets { @arrive(i, offer, reply, "tablets.{n}") }
 }
 
 // Settles a tablet in its new place, and expects the reply to say the same at `path`.
-fn Model.arrive(edit self, tablet: Int, offer: Offer, reply: Reply, path: Str) {
+fn Model.arrive(edit self, tablet: Which, offer: Offer, reply: Reply, path: Str) {
   before = @held(tablet)
   if offer.from != offer.to {
+    ended = @tablets[tablet].uses.map(use => Use { ..use, is_over: true })
+    @tablets[tablet].sealed.append(ended)
     @tablets[tablet].uses.clear()
+    _ = @keys_in.swap_remove(:local(tablet))
     @tablets[tablet].seats.retain((app, license) => license != shared_license(app, offer.from))
   }
 
@@ -243,7 +262,7 @@ fn Model.arrive(edit self, tablet: Int, offer: Offer, reply: Reply, path: Str) {
 
 // ## Licenses
 
-fn Model.license(edit self, tablet: Int) {
+fn Model.license(edit self, tablet: Which) {
   for app in @missing_apps(tablet) {
     choices = [shared_license(app, @school(tablet)), shared_license(app, the_district)]
     if choices.first_where(id => @has_free_seat(id)) is some(id) {
@@ -268,7 +287,7 @@ fn Model.trim(edit self, cart: Int) {
   }
 }
 
-fn Model.owns(self, tablet: Int, app: Int) -> Bool {
+fn Model.owns(self, tablet: Which, app: Int) -> Bool {
   @tablets[tablet].seats.get(app) is some(id) and @licenses[id].buyer is :device(_)
 }
 
@@ -279,7 +298,7 @@ fn Model.purchase(edit self, license: Int, seats: Int) {
   }
 }
 
-fn Model.buy_for_device(edit self, tablet: Int, app: Int) {
+fn Model.buy_for_device(edit self, tablet: Which, app: Int) {
   buyer = Buyer.device(@tablets[tablet].id)
   reply = @keeper(tablet).post("/licenses", purchase(app, buyer, 1))
   if succeeds_unless(reply, [(@owns(tablet, app), "409 license_exists")]) {
@@ -288,7 +307,7 @@ fn Model.buy_for_device(edit self, tablet: Int, app: Int) {
   }
 }
 
-fn Model.give(edit self, tablet: Int, app: Int, owner: Int) {
+fn Model.give(edit self, tablet: Which, app: Int, owner: Int) {
   (license, current) = (shared_license(app, owner), @tablets[tablet].seats.get(app))
   is_given = succeeds_unless(admin().put("{@path(tablet)}/licenses/{license}", ""), [
     (owner != the_district and owner != @school(tablet), "409 other_school"),
@@ -299,7 +318,7 @@ fn Model.give(edit self, tablet: Int, app: Int, owner: Int) {
 }
 
 // A device's own license can't be released, so it's removed.
-fn Model.take_back(edit self, tablet: Int, app: Int) {
+fn Model.take_back(edit self, tablet: Which, app: Int) {
   license = @tablets[tablet].seats.get(app) else return
   reply = @keeper(tablet).delete("{@path(tablet)}/licenses/{license}")
   if not succeeds_unless(reply, [(@owns(tablet, app), "409 device_license")]) {
@@ -312,12 +331,78 @@ fn Model.take_back(edit self, tablet: Int, app: Int) {
 
 // ## Students
 
-fn Model.lend(edit self, tablet: Int, student: Int) {
+fn Model.lend(edit self, tablet: Which, student: Int) {
   reply = admin().put("{@path(tablet)}/students/{student}", "")
   is_elsewhere = school_of(@room_of_student[student]) != @school(tablet)
   if succeeds_unless(reply, [(is_elsewhere, "409 other_school")]) {
     _ = @tablets[tablet].uses.push_unique(Use { student })
   }
+}
+
+fn Model.hand_in(edit self, tablet: Which, student: Int) {
+  reply = @keeper(tablet).delete("{@path(tablet)}/students/{student}")
+  at = @tablets[tablet].uses.find(Use { student })
+  _ = succeeds_unless(reply, [(at is none, "404")])
+  if at is some(i) { @tablets[tablet].uses[i].is_over = true }
+}
+
+fn Model.move_student(edit self, student: Int, room: Int) {
+  school = school_of(@room_of_student[student])
+  reply = @technician(school).put("/students/{student}/classroom", with_id("classroom_id", room))
+  if succeeds_unless(reply, [(school_of(room) != school, "404")]) {
+    @room_of_student[student] = room
+  }
+}
+
+fn Model.lacks_student(self, tablet: Which) -> Bool {
+  room = @room(tablet)
+  @rooms[room].needs_student
+    and @tablets[tablet].uses.all(use => use.is_over or @room_of_student[use.student] != room)
+}
+
+// ## Settings and needs
+
+fn Model.layer_path(self, layer: Layer) -> Text {
+  match layer {
+    :district => "/settings"
+    :school(id) => "/schools/{id}/settings"
+    :classroom(id) => "/classrooms/{id}/settings"
+    :local(tablet) => "{@path(tablet)}/settings/local"
+    :device(tablet) => "{@path(tablet)}/settings/device"
+  }
+}
+
+fn Model.configure(edit self, layer: Layer, chosen: Ids) {
+  path = @layer_path(layer)
+  configure(path, json.encode(Map.of(chosen, key => ("k{key}", path))))
+  @keys_in[layer] = Set.of(chosen)
+}
+
+fn Model.setting(self, tablet: Which, key: Int) -> Text? {
+  closest_first: List<Layer> = [
+    :device(tablet),
+    :local(tablet),
+    :classroom(@room(tablet)),
+    :school(@school(tablet)),
+    :district,
+  ]
+  layer = try closest_first.first_where(each => @keys_in.get(each) is some(set) and set.has(key))
+  @layer_path(layer)
+}
+
+fn Model.missing_keys(self, tablet: Which) -> List<Text> {
+  ids
+    .filter(key => @rooms[@room(tablet)].keys.has(key) and @setting(tablet, key) is none)
+    .map(key => "k{key}")
+}
+
+fn Model.set_needs(edit self, id: Int, take room: Room) {
+  body = json.object()
+    .put("app_ids", room.apps.keys())
+    .put("settings", room.keys.keys().sorted().map(key => "k{key}"))
+    .put("student", room.needs_student)
+  expect @technician(school_of(id)).put("/classrooms/{id}/needs", body.finish()).status() == 204
+  @rooms[id] = room
 }
 
 // ## Comparing
@@ -326,7 +411,10 @@ data Stock is Json { id: Int, purchased: Int, assigned: Int }
 
 fn Model.compare(self) {
   for room in ids {
-    shown = @technician(school_of(room)).get("/classrooms/{room}/readiness")
+    // Room 2 has no teacher.
+    site = @sites[school_of(room) - 1]
+    viewer = if room == site.classroom { site.teacher } else { site.technician }
+    shown = viewer.get("/classrooms/{room}/readiness")
     here = ids.filter(cart => @room_of_cart[cart] == room).flat_map(cart => @in_cart(cart))
     expect shown.int_at("items.size") == here.size
     for n, i in here { @compare_tablet(i, shown, "items.{n}") }
@@ -339,22 +427,32 @@ fn Model.compare(self) {
   expect ids_at(admin().get("/transfers?status=pending"), "items") == @offers.map(each => each.id)
 }
 
-fn Model.compare_tablet(self, i: Int, shown: Reply, path: Str) {
+fn Model.compare_tablet(self, i: Which, shown: Reply, path: Str) {
   tablet = @tablets[i]
   expect shown.int_at("{path}.tablet.id") == tablet.id
   expect shown.int_at("{path}.tablet.slot") == tablet.slot
   expect shown.text_at("{path}.tablet.name") == "{name_of(@room(i))}-C{tablet.cart}-0{tablet.slot}"
   expect ids_at(shown, "{path}.lacks.apps") == @missing_apps(i)
-  expect shown.json_at("{path}.is_ready") == "{@missing_apps(i).is_empty()}"
+  expect shown.json_at("{path}.lacks.settings") == json.encode(@missing_keys(i))
+  expect shown.json_at("{path}.lacks.student") == "{@lacks_student(i)}"
+  is_ready = @missing_apps(i).is_empty() and @missing_keys(i).is_empty() and not @lacks_student(i)
+  expect shown.json_at("{path}.is_ready") == "{is_ready}"
+
   expect held(tablet.id) == @held(i)
-  expect users_of(@keeper(i), tablet.id) == tablet.uses.map(use => {
-    if use.is_over { "S{use.student} (ended)" } else { "S{use.student}" }
-  })
+  expect effective(@keeper(i), tablet.id)
+    == ids.filter_map(key => @setting(i, key).map(value => "k{key}={value}")).join(" ")
+  expect users_of(@keeper(i), tablet.id) == names(tablet.uses)
+  expect users_of(admin(), tablet.id) == names(tablet.sealed + tablet.uses)
+}
+
+fn names(uses: [Use]) -> List<Text> {
+  uses.map(use => if use.is_over { "S{use.student} (ended)" } else { "S{use.student}" })
 }
 
 // ## Tests
 
-// Each room starts with a cart and a student, and needs every app but the one that has its own id.
+// Each room starts with a cart and a student. It needs a student, the first setting, and every app
+// but the one that has its own id.
 fn set_up() -> Model {
   lincoln = add_site("LIN")
   _ = add_classroom(lincoln, "202")
@@ -367,9 +465,8 @@ fn set_up() -> Model {
   }
 
   for room in ids {
-    apps = ids.filter(app => app != room)
-    set_apps(room, apps)
-    model.rooms[room] = Room { apps: Set.of(apps) }
+    apps = Set.of(ids.filter(app => app != room))
+    model.set_needs(room, Room { apps, keys: Set.of([1]), needs_student: true })
     model.room_of_cart[add_cart(room, cart_size)] = room
     model.room_of_student[add_student(room, "S{room}")] = room
   }
@@ -379,7 +476,14 @@ fn set_up() -> Model {
   }
 
   // These give the first moves something to leave behind, and something to take along.
-  opening: List<Step> = [:fill(1), :buy_for_device(0, 1), :lend(0, 1), :lend(0, 2)]
+  opening: List<Step> = [
+    :fill(1),
+    :buy_for_device(0, 1),
+    :lend(0, 1),
+    :lend(0, 2),
+    :configure(:local(0), [1]),
+    :configure(:device(1), [1]),
+  ]
   for step in opening { model.take_step(step) }
   model
 }
@@ -407,8 +511,24 @@ test "what goes with the tablets is worked out when they're accepted, and not wh
     :give(2, 1, 1),
     :buy_for_device(0, 2),
     :lend(2, 2),
+    :configure(:local(2), [1, 2]),
+    :set_needs(3, [1, 2, 3], [2], false),
     :purchase(2, 2, 0),
     :fill(3),
     :accept(0, 3),
+  ])
+}
+
+test "a tablet's readiness turns on its student and its settings, as it moves" {
+  play([
+    :move_student(1, 2),
+    :move_student(1, 1),
+    :hand_in(0, 1),
+    :move_tablets([0], 2),
+    :configure(:local(0), []),
+    :configure(:school(1), [1]),
+    :move_cart(2, 3),
+    :lend(0, 3),
+    :configure(:classroom(3), [1]),
   ])
 }

@@ -13,16 +13,16 @@ with scenarios, Keys, keys.KeyChecks = test_keys()
 // ## The district
 
 // There are three each of rooms, carts, apps, students and settings, so that steps often overlap.
-type Id = Int where 1 <= it <= 3
-type Ids = List<Id> where it.size <= 3
+pub type Id = Int where 1 <= it <= 3
+pub type Ids = List<Id> where it.size <= 3
 const ids = [1, 2, 3]
 
-type School = Int where 1 <= it <= 2
+pub type School = Int where 1 <= it <= 2
 const cart_size = 3
 
 // One of the four tablets, or of the pending offers, by its position.
-type Which = Int where 0 <= it <= 3
-type Several = List<Which> where 1 <= it.size <= 3
+pub type Which = Int where 0 <= it <= 3
+pub type Several = List<Which> where 1 <= it.size <= 3
 
 table school_of(room: Int) -> School {
   1..=2 => 1
@@ -45,7 +45,7 @@ data Use { student: Int, is_over: Bool = false }
 data Room { apps: Set<Int>, keys: Set<Int> = Set(), needs_student: Bool = false }
 
 // A layer of settings, and whose it is.
-type Layer = district | school(School) | classroom(Id) | local(Which) | device(Which)
+pub type Layer = district | school(School) | classroom(Id) | local(Which) | device(Which)
 
 data Tablet {
   id: Int,
@@ -66,6 +66,7 @@ data Model {
   licenses: Map<Int, License> = Map(),
   tablets: List<Tablet> = [],
   offers: List<Offer> = [],
+  acceptances: Int = 0,
   keys_in: Map<Layer, Set<Int>> = Map(),  // Each setting's value is the path of its layer.
 }
 
@@ -108,13 +109,14 @@ fn Model.held(self, tablet: Which) -> List<Int> {
 
 // ## Steps
 
-type Step =
+pub type Step =
   | offer_cart(cart: Id, to: School)
   | offer_tablets(tablets: Several, to: School)
   | accept(offer: Which, place: Id)
   | call_off(offer: Which, by_sender: Bool)
   | move_cart(cart: Id, room: Id)
   | move_tablets(tablets: Several, cart: Id)
+  | replace(tablet: Which, cart: Id)
   | fill(cart: Id)
   | trim(cart: Id)
   | purchase(app: Id, owner: Id, seats: Which)
@@ -132,16 +134,15 @@ fn Model.take_step(edit self, step: Step) {
   match step {
     :offer_cart(cart, to) => _ = @offer_cart(cart, to)
     :offer_tablets(tablets, to) => _ = @offer_tablets(tablets, to)
-    :accept(offer, place) => if not @offers.is_empty() { @accept(offer % @offers.size, place) }
-    :call_off(offer, by_sender) => if not @offers.is_empty() {
-      @call_off(offer % @offers.size, by_sender)
-    }
+    :accept(offer, place) => @accept(offer % @offers.size, place)
+    :call_off(offer, by_sender) => @call_off(offer % @offers.size, by_sender)
     :move_cart(cart, room) => if @offer_cart(cart, school_of(room)) {
       @accept(@offers.size - 1, room)
     }
     :move_tablets(tablets, cart) => if @offer_tablets(tablets, school_of(@room_of_cart[cart])) {
       @accept(@offers.size - 1, cart)
     }
+    :replace(tablet, cart) => @replace(tablet, cart)
     :fill(cart) => @fill(cart)
     :trim(cart) => @trim(cart)
     :purchase(app, owner, seats) => @purchase(shared_license(app, owner), seats)
@@ -227,6 +228,7 @@ fn Model.accept(edit self, at: Int, place: Int) {
   }
 
   _ = @offers.remove(at)
+  @acceptances += 1
   expect reply.json_at("keeps_local_settings") == "{offer.from == offer.to}"
   expect reply.int_at("tablets.size") == tablets.size
   for n, i in tablets { @arrive(i, offer, reply, "tablets.{n}") }
@@ -258,6 +260,29 @@ fn Model.arrive(edit self, tablet: Which, offer: Offer, reply: Reply, path: Str)
   expect ids_at(reply, "{path}.licenses.released") == before.filter(id => not kept.has(id))
   expect ids_at(reply, "{path}.licenses.assigned") == @held(tablet).filter(id => not kept.has(id))
   expect reply.json_at("{path}.licenses.missing_app_ids") == json.encode(@missing_apps(tablet))
+}
+
+// Registers a new tablet in a cart, and retires an old one.
+fn Model.replace(edit self, tablet: Which, cart: Int) {
+  if @is_offered(tablet) {
+    expect refusal(admin().delete(@path(tablet))) == "409 in_transfer"
+    return
+  }
+
+  slots = @empty_slots(cart)
+  serial = "T{@tablets.map(each => each.id).max() else 0}"
+  reply =
+    admin().post("/tablets", json.object().put("serial", serial).put("cart_id", cart).finish())
+  is_registered = succeeds_unless(reply, [
+    (@is_cart_offered(cart), "409 in_transfer"),
+    (slots.is_empty(), "409 no_room"),
+  ])
+  if not is_registered { return }
+
+  expect admin().delete(@path(tablet)).status() == 204
+  @licenses.retain((_, license) => license.buyer != :device(@tablets[tablet].id))
+  @keys_in.retain((layer, _) => layer != :local(tablet) and layer != :device(tablet))
+  @tablets[tablet] = Tablet { id: created(reply), cart, slot: slots[0] }
 }
 
 // ## Licenses
@@ -488,13 +513,17 @@ fn set_up() -> Model {
   model
 }
 
-fn play(steps: [Step]) {
+// Compares the server with the model after each step, and counts the acceptances.
+pub fn play(steps: [Step], min_acceptances: Int = 0) {
   with_server(() => {
     var model = set_up()
     for step in steps {
+      if model.offers.is_empty() and step is :accept(_, _) | :call_off(_, _) { continue }
       model.take_step(step)
       model.compare()
     }
+
+    expect model.acceptances >= min_acceptances
   })
 }
 
@@ -506,29 +535,35 @@ test "the server agrees with a plain model of the district" (steps: Steps) {
 }
 
 test "what goes with the tablets is worked out when they're accepted, and not when they're offered" {
-  play([
-    :offer_tablets([2, 0], 2),
-    :give(2, 1, 1),
-    :buy_for_device(0, 2),
-    :lend(2, 2),
-    :configure(:local(2), [1, 2]),
-    :set_needs(3, [1, 2, 3], [2], false),
-    :purchase(2, 2, 0),
-    :fill(3),
-    :accept(0, 3),
-  ])
+  play(
+    [
+      :offer_tablets([2, 0], 2),
+      :give(2, 1, 1),
+      :buy_for_device(0, 2),
+      :lend(2, 2),
+      :configure(:local(2), [1, 2]),
+      :set_needs(3, [1, 2, 3], [2], false),
+      :purchase(2, 2, 0),
+      :fill(3),
+      :accept(0, 3),
+    ],
+    min_acceptances: 1,
+  )
 }
 
 test "a tablet's readiness turns on its student and its settings, as it moves" {
-  play([
-    :move_student(1, 2),
-    :move_student(1, 1),
-    :hand_in(0, 1),
-    :move_tablets([0], 2),
-    :configure(:local(0), []),
-    :configure(:school(1), [1]),
-    :move_cart(2, 3),
-    :lend(0, 3),
-    :configure(:classroom(3), [1]),
-  ])
+  play(
+    [
+      :move_student(1, 2),
+      :move_student(1, 1),
+      :hand_in(0, 1),
+      :move_tablets([0], 2),
+      :configure(:local(0), []),
+      :configure(:school(1), [1]),
+      :move_cart(2, 3),
+      :lend(0, 3),
+      :configure(:classroom(3), [1]),
+    ],
+    min_acceptances: 2,
+  )
 }

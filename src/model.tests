@@ -436,10 +436,12 @@ data Stock is Json { id: Int, purchased: Int, assigned: Int }
 
 fn Model.compare(self) {
   for room in ids {
-    // Room 2 has no teacher.
-    site = @sites[school_of(room) - 1]
-    viewer = if room == site.classroom { site.teacher } else { site.technician }
-    shown = viewer.get("/classrooms/{room}/readiness")
+    (site, path) = (@sites[school_of(room) - 1], "/classrooms/{room}/readiness")
+    shown = site.technician.get(path)
+
+    // A teacher reaches fewer rows, but has to be told the same. Room 2 has no teacher.
+    if room == site.classroom { expect site.teacher.get(path).body == shown.body }
+
     here = ids.filter(cart => @room_of_cart[cart] == room).flat_map(cart => @in_cart(cart))
     expect shown.int_at("items.size") == here.size
     for n, i in here { @compare_tablet(i, shown, "items.{n}") }

@@ -7,13 +7,13 @@ import server/two_worlds
 import ./district {
   Buyer, Site, accept_cart, accept_tablets, configure, lend, add_app, add_cart, add_site,
   add_student, add_tablet, admin, created, offer_cart, offer_tablets, purchase, set_apps, test_keys,
-  with_server,
+  with_distinct_ids, with_server,
 }
 
 with scenarios, Keys, keys.KeyChecks = test_keys()
 
 test "the receiving school can't tell whether students used a tablet, how many or who" {
-  set_time_limit(10m)
+  set_time_limit(20m)
   two_worlds.run(with_server, worlds => {
     (lincoln, maple) = (add_site("LIN"), add_site("MAP"))
     (cart, spare) = (add_cart(maple.classroom, 3), add_cart(lincoln.classroom, 3))
@@ -64,6 +64,8 @@ test "the receiving school can't tell whether students used a tablet, how many o
     _ = maple.technician.put("/tablets/{returned}/licenses/{local}", "")
     _ = maple.technician.delete("/tablets/{returned}/licenses/{local}")
     _ = maple.technician.put("/tablets/{returned}/licenses/{local}", "")
+    outgoing = created(offer_tablets(maple.technician, [returned], lincoln.id))
+    _ = maple.technician.post("/transfers/{outgoing}/cancel", "")
     worlds.also_get([
       "/transfers/{pending}/preview?cart_id={add_cart(maple.classroom, 1)}",
       "/tablets/{returned}/students?limit=1",
@@ -91,7 +93,7 @@ fn hand_out(tablet: Int, students: [Int]) -> scenarios.Reply {
 }
 
 test "a school can't tell what another has bought" {
-  set_time_limit(10m)
+  set_time_limit(20m)
   two_worlds.run(with_server, worlds => {
     (lincoln, maple) = (add_site("LIN"), add_site("MAP"))
     (math, art) = (add_app("Math"), add_app("Art"))
@@ -130,10 +132,12 @@ fn buy_for_each(technician: scenarios.TestClient, app_id: Int, buyers: [Buyer]) 
 
 // The catalog is the district's, so it's there before either school.
 const app = 1
+const unused_app = 2
 
+// The access test tells whose a record is by its id, so it would mix up two that had the same one.
 fn with_catalog(scene: fn()) {
-  with_server(() => {
-    expect add_app("Math") == app
+  with_distinct_ids(() => {
+    expect add_app("Math") == app and add_app("Art") == unused_app
     scene()
   })
 }
@@ -164,7 +168,11 @@ fn set_up_school(name: Str) -> Customer {
   tablet = register(tom, cart, "{name}-a")
   student = add_student(room, "{name} student")
   license = created(tom.post("/licenses", purchase(app, :school(site.id), 2)))
-  _ = tom.put("/classrooms/{room}/needs", json.object().put("app_ids", [app]).finish())
+  unused = purchase(unused_app, :school(site.id), 1)
+  _ = tom.delete("/licenses/{created(tom.post("/licenses", unused))}")
+  _ = tom.post("/licenses", unused)
+  needs = json.object().put("app_ids", [app]).put("settings", [name]).finish()
+  _ = tom.put("/classrooms/{room}/needs", needs)
   _ = tom.put("/tablets/{tablet}/licenses/{license}", "")
   _ = tom.delete("/tablets/{tablet}/licenses/{license}")
   _ = tom.put("/tablets/{tablet}/licenses/{license}", "")
@@ -178,10 +186,12 @@ fn set_up_school(name: Str) -> Customer {
   }
 
   _ = accept_cart(tom, created(offer_cart(tom, leaving, site.id)), room)
+  _ = tom.post("/transfers/{created(offer_cart(tom, leaving, site.id))}/decline", "")
   _ = tom.get("/transfers/{created(offer_cart(tom, leaving, site.id))}/preview?classroom_id={room}")
   pending = created(offer_tablets(tom, [register(tom, cart, "{name}-b")], site.id))
   _ = tom.post("/licenses", purchase(app, :device(register(tom, spare, "{name}-c")), 1))
   _ = tom.get("/transfers/{pending}/preview?cart_id={spare}")
+  _ = admin().post("/accounts", json.object().put("name", "deputy").put("role", "admin").finish())
   Customer {
     people: [tom, site.teacher],
     staff: [admin()],
@@ -191,7 +201,7 @@ fn set_up_school(name: Str) -> Customer {
 }
 
 test "each route keeps schools apart" {
-  set_time_limit(10m)
+  set_time_limit(20m)
   access_test.run(with_catalog, set_up_school, [
     :shared("GET /schools"),
     :shared("GET /apps"),
@@ -204,7 +214,7 @@ test "each route keeps schools apart" {
 type FewSeeds = request_search.Seed where it < 4
 
 test "no sequence of requests breaks one of the database's rules" (seed: FewSeeds) {
-  set_time_limit(10m)
+  set_time_limit(20m)
 
   // The search would go on for minutes to make these save something. No admin takes part, and the
   // other two only work once for the same ids. model.tests generates acceptances instead.

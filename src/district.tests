@@ -1,6 +1,7 @@
 // Helpers that set up a district through the real server's routes.
 import json
 import keys { FakeKeys }
+import sql
 import server/db { Schema }
 import server/scenarios { Reply, TestClient, as_user }
 import server/test_db
@@ -16,6 +17,16 @@ pub fn test_keys() -> FakeKeys {
 }
 
 pub fn with_server(scene: fn()) { test_db.run(main.main, database.Migrations.steps, scene) }
+
+// Like `with_server`, but no two tables have an id in common.
+pub fn with_distinct_ids(scene: fn()) {
+  spread: Sql = """
+    select setval('school_id_seq', 1000), setval('account_id_seq', 2000),
+      setval('classroom_id_seq', 3000), setval('cart_id_seq', 4000), setval('tablet_id_seq', 5000),
+      setval('license_id_seq', 6000), setval('student_id_seq', 7000), setval('transfer_id_seq', 8000)
+    """
+  test_db.run(main.main, database.Migrations.steps, inserts: [spread], scene)
+}
 
 fn with_token(name: Str, token: Str) -> TestClient {
   as_user(name).with_header("authorization", "Bearer {token}")

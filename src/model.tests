@@ -22,7 +22,7 @@ const cart_size = 3
 
 // One of the four tablets, or of the pending offers, by its position.
 pub type Which = Int where 0 <= it <= 3
-pub type Several = List<Which> where 1 <= it.size <= 3
+pub type Several = List<Which> where it.size <= 3
 
 table school_of(room: Int) -> School {
   1..=2 => 1
@@ -181,9 +181,10 @@ fn Model.offer_cart(edit self, cart: Int, to: Int) -> Bool {
 }
 
 fn Model.offer_tablets(edit self, chosen: Several, to: Int) -> Bool {
-  (from, tablets) = (@school(chosen[0]), [0, 1, 2, 3].filter(i => chosen.has(i)))
+  (from, tablets) = (@school(chosen.first() else 0), [0, 1, 2, 3].filter(i => chosen.has(i)))
   reply = offer_tablets(@technician(from), chosen.map(i => @tablets[i].id), to)
   is_offered = succeeds_unless(reply, [
+    (tablets.is_empty(), "400"),
     (tablets.any(i => @school(i) != from), "404"),
     (tablets.any(i => @is_offered(i)), "409 in_transfer"),
   ])

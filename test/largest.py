@@ -11,9 +11,11 @@ ADMIN = "the admin's token for this script"
 SLOTS, APPS, SETTINGS = 100, 200, 100
 
 
-def call(token, method, path, body=None):
+def call(token, method, path, body=None, key=None, refusal=None):
     connection = http.client.HTTPConnection("127.0.0.1", int(os.environ["PORT"]), timeout=60)
     headers = {"authorization": f"Bearer {token}", "content-type": "application/json"}
+    if key:
+        headers["idempotency-key"] = key
     started = time.monotonic()
     connection.request(method, path, None if body is None else json.dumps(body), headers)
     reply = connection.getresponse()
@@ -21,7 +23,7 @@ def call(token, method, path, body=None):
     connection.close()
     if (seconds := time.monotonic() - started) > 0.5:
         print(f"{method} {path}: {seconds:.1f} s, {len(text)} bytes")
-    assert reply.status < 300, (method, path, reply.status, text)
+    assert reply.status == refusal if refusal else reply.status < 300, (method, path, reply.status, text)
     return json.loads(text) if text else None
 
 
@@ -41,8 +43,8 @@ class School:
             for app in apps
         ]
 
-    def call(self, method, path, body=None):
-        return call(self.token, method, path, body)
+    def call(self, method, path, body=None, **options):
+        return call(self.token, method, path, body, **options)
 
     def add_full_cart(self, slots):
         cart = add("/carts", classroom_id=self.room, slots=slots)
@@ -74,7 +76,11 @@ def largest_transfer(apps):
 
     transfer = lincoln.offer(maple, cart_id=cart)
     preview = maple.call("GET", f"/transfers/{transfer}/preview?classroom_id={maple.room}")
-    assert maple.call("POST", f"/transfers/{transfer}/accept", {"classroom_id": maple.room}) == preview
+    accept = ("POST", f"/transfers/{transfer}/accept", {"classroom_id": maple.room})
+    assert maple.call(*accept, key="k") == preview
+
+    # The reply is too large to be kept, so a repeat is only told that it has been done.
+    assert maple.call(*accept, key="k", refusal=409)["code"] == "already_done"
     assert [len(each["lacks"]["apps"]) for each in maple.readiness()] == [0] * 50 + [APPS] * 50
     assert assigned(lincoln.licenses[0]) == 0 and assigned(maple.licenses[0]) == 50
 

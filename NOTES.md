@@ -5,12 +5,13 @@
 - **Should a transfer free a license that the new classroom doesn't need?** Here it releases only what must stay behind. The technician can then free the rest, a cart at a time.
 - **May a school see its own past students on a tablet that comes back to it?** Here it may not, since it's then the receiving school. Nor does it see them while the tablet is away. An admin does.
 - **Should a shortage of licenses stop a transfer?** Here it doesn't. The tablets arrive, and are shown as lacking those apps.
+- **How private are a school's purchases?** Here another school can't look them up. But a preview or an acceptance lists the sender's licenses that it releases, and the gaps between ids show how many licenses, or students, the other schools have added.
 
 ## Rules that must always hold
 1. A school's licenses never leave that school.
 2. Assigned licenses never outnumber those purchased.
 3. Every cart slot holds at most one tablet.
-4. The receiving school never sees which students used a tablet before it arrived.
+4. The receiving school never sees which students used a tablet before it arrived, nor whether any did, nor how many.
 5. Nothing moves until the receiving school's technician accepts, and then all of it moves, once.
 6. A transfer never costs a tablet a license that may go with it.
 7. A teacher is never told that a tablet is ready while it lacks something.
@@ -24,6 +25,7 @@
 - A tablet holds one license for an app. A device's own license has one seat, is always assigned, and frees any other seat that the tablet had for that app.
 - Several students may share a tablet, and a student may have several. Both have to be at the same school.
 - A student who changes classrooms keeps their tablets, but no longer counts toward their readiness in the old classroom. A student can't change schools: the new school adds them afresh.
+- A tablet's assignments are listed oldest first, and have no id, since that would count the hidden ones.
 - Removing a student erases their assignments. Retiring a tablet frees its slot and seats, and erases its own licenses, its assignments and its lines in past transfers.
 - A classroom has at most one teacher, who sees only the students that have a tablet now. Setting the teacher with no `teacher_id` leaves it with none.
 - Teachers can read every setting of their tablets, so settings aren't a place for secrets.

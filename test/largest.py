@@ -68,7 +68,9 @@ def largest_transfer(apps):
     lincoln, maple = School("LIN", apps, SLOTS), School("MAP", apps, SLOTS // 2)
     cart, tablets = lincoln.add_full_cart(SLOTS)
     more = lincoln.add_full_cart(SLOTS)[1]
-    layer = {"settings": {f"{i:060}": "x" * 500 for i in range(SETTINGS)}}
+
+    # JSON takes six bytes for a control character, so no layer is larger than this.
+    layer = {"settings": {f"{i:060}": "\x01" * 500 for i in range(SETTINGS)}}
     for tablet in tablets + more:
         for kind in ["local", "device"]:
             call(ADMIN, "PUT", f"/tablets/{tablet}/settings/{kind}", layer)

@@ -1,62 +1,10 @@
 #!/usr/bin/env python3
 """Runs the built server: the largest transfer that its limits allow, and then a busy summer day."""
-import http.client
-import json
-import os
-import subprocess
-import time
 from concurrent.futures import ThreadPoolExecutor
 
-ADMIN = "the admin's token for this script"
+from harness import ADMIN, School, add, call, running_server
+
 SLOTS, APPS, SETTINGS = 100, 200, 100
-
-
-def call(token, method, path, body=None, key=None, refusal=None):
-    connection = http.client.HTTPConnection("127.0.0.1", int(os.environ["PORT"]), timeout=60)
-    headers = {"authorization": f"Bearer {token}", "content-type": "application/json"}
-    if key:
-        headers["idempotency-key"] = key
-    started = time.monotonic()
-    connection.request(method, path, None if body is None else json.dumps(body), headers)
-    reply = connection.getresponse()
-    text = reply.read()
-    connection.close()
-    if (seconds := time.monotonic() - started) > 0.5:
-        print(f"{method} {path}: {seconds:.1f} s, {len(text)} bytes")
-    assert reply.status == refusal if refusal else reply.status < 300, (method, path, reply.status, text)
-    return json.loads(text) if text else None
-
-
-def add(path, **fields):
-    return call(ADMIN, "POST", path, fields)["id"]
-
-
-class School:
-    def __init__(self, code, apps, seats):
-        self.id = add("/schools", code=code, name=code)
-        account = add("/accounts", name=code, role="technician", school_id=self.id)
-        self.token = call(ADMIN, "POST", f"/accounts/{account}/token")["token"]
-        self.room = add("/classrooms", school_id=self.id, code="101")
-        self.call("PUT", f"/classrooms/{self.room}/needs", {"app_ids": apps})
-        self.licenses = [
-            add("/licenses", app_id=app, owner="school", school_id=self.id, purchased=seats)
-            for app in apps
-        ]
-
-    def call(self, method, path, body=None, **options):
-        return call(self.token, method, path, body, **options)
-
-    def add_full_cart(self, slots):
-        cart = add("/carts", classroom_id=self.room, slots=slots)
-        tablets = [add("/tablets", serial=f"C{cart}T{i}", cart_id=cart) for i in range(slots)]
-        self.call("POST", f"/carts/{cart}/assign-licenses")
-        return cart, tablets
-
-    def offer(self, receiver, **what):
-        return self.call("POST", "/transfers", {"to_school_id": receiver.id, **what})["id"]
-
-    def readiness(self):
-        return self.call("GET", f"/classrooms/{self.room}/readiness")["items"]
 
 
 def assigned(license):
@@ -113,24 +61,7 @@ def busy_day(apps):
     assert all(len(school.readiness()) == 30 for school in schools)
 
 
-def wait_until_up(server):
-    for _ in range(600):
-        assert server.poll() is None, "the server exited"
-        try:
-            return call(ADMIN, "GET", "/schools")
-        except ConnectionError:
-            time.sleep(0.1)
-    raise TimeoutError("the server didn't start")
-
-
-with open("server.log", "w") as log:
-    environment = {**os.environ, "ADMIN_TOKEN": ADMIN}
-    server = subprocess.Popen([os.environ["PROGRAM"]], env=environment, stderr=log, stdout=log)
-try:
-    wait_until_up(server)
+with running_server():
     catalog = [add("/apps", name=f"{i:0200}") for i in range(APPS)]
     largest_transfer(catalog)
     busy_day(catalog[:10])
-finally:
-    server.terminate()
-    server.wait()

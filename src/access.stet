@@ -305,6 +305,14 @@ pub data Holding is Row { tablet_id: Int, license: License }
 // The licenses on the tablets that a user reaches.
 pub fn holdings(user: User) -> sql.Rows<Holding> { holdings_of(tablets(user)) }
 
+// Those that are for the apps which a classroom needs. A tablet may hold any number of others.
+pub fn needed_holdings(user: User, classroom_id: Int) -> sql.Rows<Holding> {
+  holdings(user).where("""
+    app_id in (
+      select needed_app.app_id from {needed_apps(user)} where needed_app.classroom_id = {classroom_id})
+    """)
+}
+
 fn holdings_of(holders: sql.Rows<Tablets>) -> sql.Rows<Holding> {
   """
     select seat.tablet_id, license.id, license.app_id, license.owner, license.school_id

@@ -1,12 +1,13 @@
 // Whether a tablet is ready for its classroom.
 import json { Json }
 import ./apps { App }
-import ./layers { Key, Settings }
+import ./layers { Key }
 
 // What a classroom needs of each tablet, or the part of that which one tablet lacks.
 pub data Needs is Json { apps: List<App>, settings: List<Key>, student: Bool }
 
-pub data Equipment { app_ids: List<Int>, settings: Settings, has_student: Bool }
+// `settings` has the keys that have a value.
+pub data Equipment { app_ids: List<Int>, settings: Set<Key>, has_student: Bool }
 
 pub data Verdict is Json { is_ready: Bool, lacks: Needs }
 

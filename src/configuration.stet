@@ -7,7 +7,7 @@ import server/http
 import server/row
 import server/verbs { Verbs }
 import ./access { Admin, Manager, User }
-import ./layers { Layers, Settings }
+import ./layers { Key, Layers, Settings }
 
 pub fn add_routes(edit router: http.Router<Text>) {
   router.query("GET /settings", show_district)
@@ -66,7 +66,7 @@ pub data Inherited is Row {
 }
 
 // A tablet's own layers.
-pub data Own is Row { local_settings: AsText<Settings>, device_settings: AsText<Settings> }
+data Own is Row { local_settings: AsText<Settings>, device_settings: AsText<Settings> }
 
 // The user has to reach the classroom.
 pub fn inherited(user: User, edit tx: Tx, classroom_id: Int) -> Inherited {
@@ -77,7 +77,11 @@ pub fn inherited(user: User, edit tx: Tx, classroom_id: Int) -> Inherited {
     """))
 }
 
-pub fn Inherited.under(self, own: Own) -> Layers {
+pub fn Inherited.keys(self) -> List<Key> {
+  @district.value.keys() + @school.value.keys() + @classroom.value.keys()
+}
+
+fn Inherited.under(self, own: Own) -> Layers {
   Layers {
     district: @district.value,
     school: @school.value,

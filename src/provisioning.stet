@@ -16,7 +16,8 @@ pub fn add_routes(edit router: http.Router<Text>) {
 
 pub data TabletPlan is Json { tablet_id: Int, licenses: Plan }
 
-// Plans for these tablets to be in the classroom, in the same order. `holdings` is what they hold.
+// Plans for these tablets to be in the classroom, in the same order. `holdings` is what they hold,
+// which has to include any license that's for one of the classroom's apps, or is another school's.
 pub fn plan(
   manager: Manager,
   edit tx: Tx,
@@ -113,7 +114,9 @@ fn assign_needed(manager: Manager, edit tx: Tx, id: Int) -> Assigned {
   user = manager.user
   classroom = classrooms.find(user, edit tx, carts.find(user, edit tx, id).classroom_id)
   ids = tx.all<Int>("select id from {access.tablets(user)} where cart_id = {id} order by slot")
-  holdings = tx.all<Holding>("select * from {access.holdings(user)} where tablet_id = any({ids})")
+  holdings = tx.all<Holding>(
+    "select * from {access.needed_holdings(user, classroom.id)} where tablet_id = any({ids})"
+  )
   plans = plan(manager, edit tx, ids, holdings, classroom)
   save(manager, edit tx, plans)
   Assigned {

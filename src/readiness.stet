@@ -9,7 +9,7 @@ import ./api { Paging }
 import ./apps { App }
 import ./checklist { Equipment, Needs }
 import ./classrooms
-import ./configuration { Inherited, Own }
+import ./configuration { Inherited }
 import ./layers { Key }
 import ./tablets { Tablet }
 
@@ -17,23 +17,30 @@ pub fn add_routes(edit router: http.Router<Text>) {
   router.query("GET /classrooms/:id/readiness", show_readiness)
 }
 
-data TabletRow is Row { tablet: Tablet, own: Own }
+// `own_keys` are those of its local and device settings. A page of their values could be 100 MB.
+data TabletRow is Row { tablet: Tablet, own_keys: List<Key> }
+
 data Readiness is Json { tablet: Tablet, is_ready: Bool, lacks: Needs }
 
 // It's worked out on each request, so it can't be out of date.
 fn show_readiness(user: User, edit tx: Tx, id: Int, paging: Paging) -> Page<Readiness> {
   needs = classrooms.needs(user, edit tx, id)
   inherited = configuration.inherited(user, edit tx, id)
-  in_classroom = access.tablets(user)
-    .where("cart_id in (select cart.id from {access.carts(user)} where cart.classroom_id = {id})")
+  in_classroom: sql.Rows<TabletRow> = """
+    select id, serial, name, school_id, cart_id, slot, transfer_id,
+      array(select jsonb_object_keys(tablet.local_settings || tablet.device_settings)) as own_keys
+    from {access.tablets(user)}
+    where cart_id in (select cart.id from {access.carts(user)} where cart.classroom_id = {id})
+    """
   page = tx.page<TabletRow>(in_classroom, "cart_id, slot", paging.page())
 
   ids = page.items.map(each => each.tablet.id)
-  holdings = tx.all<Holding>("select * from {access.holdings(user)} where tablet_id = any({ids})")
+  holdings =
+    tx.all<Holding>("select * from {access.needed_holdings(user, id)} where tablet_id = any({ids})")
 
   // A student who has since moved to another classroom doesn't count.
   with_student = tx.all<Int>("""
-    select tablet_id
+    select distinct tablet_id
     from {access.open_assignments(user)} join {access.students(user)} on student.id = student_id
     where tablet_id = any({ids}) and student.classroom_id = {id}
     """)
@@ -48,12 +55,11 @@ spec fn holds_app(holdings: [Holding], tablet_id: Int, app_id: Int) -> Bool {
   }
 }
 
-spec fn is_set(key: Key, inherited: Inherited, own: Own) -> Bool {
+spec fn is_set(key: Key, inherited: Inherited, own_keys: [Key]) -> Bool {
   inherited.district.value.has(key)
     or inherited.school.value.has(key)
     or inherited.classroom.value.has(key)
-    or own.local_settings.value.has(key)
-    or own.device_settings.value.has(key)
+    or own_keys.has(key)
 }
 
 // `holdings` and `with_student` are about all of the page's tablets.
@@ -69,7 +75,7 @@ fn assess(
   // It's ready exactly when it has everything itself. What another tablet has never counts.
   claim result.is_ready
     == (needs.apps.all(app => holds_app(holdings, row.tablet.id, app.id))
-      and needs.settings.all(key => is_set(key, inherited, row.own))
+      and needs.settings.all(key => is_set(key, inherited, row.own_keys))
       and (with_student.has(row.tablet.id) or not needs.student))
 
   // All that it lacks is listed, and nothing else.
@@ -80,7 +86,7 @@ fn assess(
 
   claim every key: Key {
     result.lacks.settings.has(key)
-      == (needs.settings.has(key) and not is_set(key, inherited, row.own))
+      == (needs.settings.has(key) and not is_set(key, inherited, row.own_keys))
   }
 
   claim result.lacks.student == (needs.student and not with_student.has(row.tablet.id))
@@ -88,7 +94,7 @@ fn assess(
   tablet = row.tablet
   verdict = checklist.judge(needs, Equipment {
     app_ids: holdings.filter(held => held.tablet_id == tablet.id).map(held => held.license.app_id),
-    settings: inherited.under(row.own).effective(),
+    settings: Set.of(inherited.keys() + row.own_keys),
     has_student: with_student.has(tablet.id),
   })
 

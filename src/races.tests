@@ -2,6 +2,7 @@
 import keys
 import tasks
 import server/scenarios
+import server/test_db
 import ./district {
   accept_cart, accept_tablets, add_app, add_cart, add_site, add_student, add_tablet, admin, buy,
   created, held, lend, offer_cart, offer_tablets, set_apps, test_keys, users_of, with_server,
@@ -99,16 +100,28 @@ test "whatever fails, a transfer happens wholly or not at all, and a retry finis
 
     technician = maple.technician.with_header("idempotency-key", "k")
     _ = simulate(() => accept_cart(technician, id, maple.classroom))
-    if admin().get("/transfers/{id}").text_at("transfer.status") == "pending" {
-      expect summary(tablet) == "LIN-101-C1-01 [{lincolns}] Ann"
-    } else {
-      expect summary(tablet) == "MAP-101-C1-01 [{maples}] Ann (ended)"
-    }
+    expect [
+      "pending LIN-101-C1-01 [{lincolns}] Ann",
+      "accepted MAP-101-C1-01 [{maples}] Ann (ended)",
+    ].has(snapshot())
 
     expect accept_cart(technician, id, maple.classroom).text_at("tablets.0.name") == "MAP-101-C1-01"
     expect summary(tablet) == "MAP-101-C1-01 [{maples}] Ann (ended)"
     expect admin().get("/licenses/{maples}").int_at("assigned") == 1
   })
+}
+
+// Returns the only transfer's status, and its tablet's summary. An acceptance whose client was cut
+// off may still commit at any moment, so they have to be read in one statement.
+fn snapshot() -> Text {
+  rows = test_db.rows("""
+    select format('%s %s [%s] %s', transfer.status, tablet.name,
+      (select string_agg(license_id::text, ', ') from seat),
+      (select string_agg(student.name || case when ended_at is null then '' else ' (ended)' end, ', ')
+        from assignment join student on student.id = student_id))
+    from transfer, tablet
+    """)
+  rows[0][0] else panic("format returns a text")
 }
 
 fn summary(tablet: Int) -> Text {

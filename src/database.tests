@@ -5,8 +5,8 @@ import server/scenarios
 import server/test_db
 import ./access
 import ./district {
-  Site, created, offer_cart, offer_tablets, add_classroom, admin, add_app, add_cart, add_site,
-  add_student, add_tablet, buy, lend, test_keys, with_server,
+  Site, accept_cart, created, offer_cart, offer_tablets, add_classroom, admin, add_app, add_cart,
+  add_site, add_student, add_tablet, buy, lend, test_keys, with_server,
 }
 
 with scenarios, Keys, keys.KeyChecks = test_keys()
@@ -156,5 +156,27 @@ test "the database lets only the receiving technician accept, and only if everyt
 
     _ = created(offer_cart(admin(), from, maple.id))
     expect outcome(accepting(tom, "select 1")).contains("receiver_accepts_it_all")
+  })
+}
+
+test "the database doesn't let an acceptance be reused, or a transfer begin as accepted" {
+  with_server(() => {
+    (lincoln, maple) = (add_site("LIN"), add_site("MAP"))
+    cart = add_cart(lincoln.classroom, 1)
+    tablet = add_tablet(cart, "A")
+    past = created(offer_cart(admin(), add_cart(lincoln.classroom, 1), maple.id))
+    expect accept_cart(maple.technician, past, maple.classroom).status() == 200
+
+    // Either could then be moved to Maple, which has never been offered it.
+    expect outcome("update tablet set transfer_id = {past} where id = {tablet}")
+      .contains("tablets_join_pending_transfers")
+    expect outcome("update cart set transfer_id = {past} where id = {cart}")
+      .contains("carts_join_pending_transfers")
+
+    expect outcome("""
+      insert into transfer (from_school_id, to_school_id, offered_by, status)
+      values ({lincoln.id}, {maple.id}, {lincoln.technician_id}, 'accepted')
+      """)
+      .contains("transfers_begin_pending")
   })
 }

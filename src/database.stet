@@ -243,5 +243,24 @@ pub Migrations is db.Schema {
             where transfer_item.transfer_id = new.id and tablet.school_id <> new.to_school_id))
         """,
     ).ignorable(),
+    // Without these, a write could get around those three by naming a transfer that has been
+    // accepted already. Earlier builds keep them too.
+    db_rules.on_insert("transfers_begin_pending", "transfer", "new.status = 'pending'").ignorable(),
+    db_rules.on_update(
+      "tablets_join_pending_transfers",
+      "tablet",
+      """
+        new.transfer_id is null or new.transfer_id is not distinct from old.transfer_id
+          or exists (select 1 from transfer where id = new.transfer_id and status = 'pending')
+        """,
+    ).ignorable(),
+    db_rules.on_update(
+      "carts_join_pending_transfers",
+      "cart",
+      """
+        new.transfer_id is null or new.transfer_id is not distinct from old.transfer_id
+          or exists (select 1 from transfer where id = new.transfer_id and status = 'pending')
+        """,
+    ).ignorable(),
   ]
 }

@@ -6,6 +6,10 @@
 - **May a school see its own past students on a tablet that comes back to it?** Here it may not, since it's then the receiving school. Nor does it see them while the tablet is away. An admin does.
 - **Should a shortage of licenses stop a transfer?** Here it doesn't. The tablets arrive, and are shown as lacking those apps.
 - **How private are a school's purchases?** Here another school can't look them up. But a preview or an acceptance lists the sender's licenses that it releases, and the gaps between ids show how many licenses, or students, the other schools have added.
+- **Does the time that an acceptance takes have to be private?** Here it isn't. Sealing 30 students adds about 2 ms to 20, which is about as much as it varies anyway. Later reads show no difference.
+- **May a technician remove a device's own license?** Here they may, even one that an admin or another school recorded, and even while the tablet is on offer. It then arrives without it.
+- **Should there be a limit on a tablet's licenses?** Here there's none, and a preview or an acceptance lists them all. For 100 tablets with about 2,400 each, that runs out of time and gets 500. The sender then has to offer fewer, or release some.
+- **How many of the largest transfers have to be accepted at once?** Those that draw on the same licenses take turns. With 100 tablets and 200 apps in each, four finish within the 30 s that a request has. Others get 503, change nothing, and can be sent again.
 
 ## Rules that must always hold
 1. A school's licenses never leave that school.

@@ -51,7 +51,7 @@ Once it says that it's listening, move a cart from Lincoln to Maple:
 The tablet is now `MAP-204-C1-01`, has one of Maple's seats for Math, and lacks only a student.
 
 ## Routes
-An *admin* reaches the whole district, a *technician* one school, and a *teacher* their own classrooms. A *manager* is an admin or a technician. What's out of reach gets 404, and a refusal gets 409 with a `code`. Lists take `limit` and `after`, and return `items` and `next`. A write that's sent again with the same `idempotency-key` header isn't done twice, apart from issuing a token. If its first reply was over 1 MiB, the repeat gets 409 `already_done`.
+An *admin* reaches the whole district, a *technician* one school, and a *teacher* their own classrooms. A *manager* is an admin or a technician. What's out of reach gets 404, and a refusal gets 409 with a `code`. Lists take `limit` and `after`, and return `items` and `next`. A write that's sent again within a day, with the same `idempotency-key` header, isn't done twice, apart from issuing a token. If its first reply was over 1 MiB, or named a tablet that has since been retired, the repeat gets 409 `already_done`.
 
 | Route | Who | Body, or query |
 |-|-|-|
@@ -91,15 +91,15 @@ An *admin* reaches the whole district, a *technician* one school, and a *teacher
 Every route needs a bearer token, apart from `GET /healthz`. A cart has up to 100 slots, a transfer up to 100 tablets, a classroom up to 200 apps, and a layer up to 100 settings.
 
 ## What's proved, checked and tested
-**Proved,** of the functions that decide. Each proof starts at the rows that were read, and stops at the rows that are to be saved or shown. Which rows a statement reads or changes is only tested.
+**Proved,** of the functions that decide. Gathering what they're given, and saving their answers, is only tested. That includes the SQL, counting a license's free seats, and putting each layer of settings in its place.
 - Licenses, when a transfer is accepted or a cart's gaps are filled (src/licensing.stet, src/provisioning.stet):
   - A tablet gives up exactly the licenses that are another school's, and is given none of those.
   - It's given seats only for apps that it needs and lacks, one for each, and the tablets together get no more than were free.
   - The apps that are reported missing are exactly those that it needs and still lacks. An app is missing only if the tablets before it took every free seat that it could have had.
   - It gets one of the district's seats only once its school's have run out.
   - Both routes save the plan that they made, and the seats that they list to delete and to insert are exactly the plan's.
-- The slots found for new tablets are exactly the cart's empty ones, each once. (src/placement.stet)
-- A tablet is called ready exactly when it has each app, each setting and any student that its classroom needs, and what it lacks is listed exactly. Another tablet's never count. Finding which tablets have a student from the classroom is only tested. (src/readiness.stet, src/checklist.stet)
+- A cart's free slots are listed exactly, each once. New tablets get theirs from that list. (src/placement.stet)
+- A tablet is called ready exactly when it has each app, each setting and any student that its classroom needs, and what it lacks is listed exactly. Another tablet's never count. (src/readiness.stet, src/checklist.stet)
 - Each setting comes from the last layer that has it. (src/layers.stet)
 - The check before an acceptance passes only for a pending transfer to the technician's own school. That it does pass then is only tested. (src/access_transfers.stet)
 
@@ -110,10 +110,11 @@ Every route needs a bearer token, apart from `GET /healthz`. A cart has up to 10
 - A tablet changes schools only without its local settings, and with its student assignments sealed for good.
 - A tablet or a cart moves only if the transfer that it's in has been accepted, and only to that transfer's school.
 - A transfer is marked as accepted only in the name of the receiving school's technician, and only with its cart and all of its tablets at that school.
-- A transfer ends only once.
+- A transfer begins as pending, takes carts and tablets only while it is, and ends only once.
 
 **Only tested:**
 - Who may see and change what. Every route is tried in two worlds, to see that a school can't tell whether students used a tablet before it arrived, how many or who, even if the tablet has come back to it. Another two differ in which app another school has bought. How long a reply takes isn't compared. (src/access.tests)
 - Names, which slot each arriving tablet gets, which students keep a tablet within a school, that device settings go along, and that all of a transfer within a school moves. A plain model checks these, and the licenses, settings and readiness, after each step of generated transfers that have other changes between offer and acceptance. (src/model.tests, src/walks.tests)
 - That a transfer is all or nothing under races, crashes and retries. (src/races.tests)
 - The built server, at the limits above. (test/largest.py)
+- That pages and whole-cart requests don't fetch long settings, spare licenses or students that their replies have no use for. (test/reading.py)

@@ -1,30 +1,33 @@
 # Notes
 
 ## Open questions
-- **Do the district's licenses count as "local"?** Here they do, second: a tablet gets one of its school's seats, and the district's if those have run out. No school has a quota on the district's.
-- **Should a transfer free a license that the new classroom doesn't need?** Here it releases only what must stay behind. The technician can then free the rest, a cart at a time.
-- **May a school see its own past students on a tablet that comes back to it?** Here it may not, since it's then the receiving school. Nor does it see them while the tablet is away. An admin does.
-- **Should a shortage of licenses stop a transfer?** Here it doesn't. The tablets arrive, and are shown as lacking those apps.
-- **How private are a school's purchases?** Here another school can't look them up. But a preview or an acceptance lists the sender's licenses that it releases, and the gaps between ids show how many licenses, or students, the other schools have added.
-- **Does the time that an acceptance takes have to be private?** Here it isn't. Sealing 30 students adds about 2 ms to 20, which is about as much as it varies anyway. Later reads show no difference.
-- **May a technician remove a device's own license?** Here they may, even one that an admin or another school recorded, and even while the tablet is on offer. It then arrives without it.
-- **Should there be a limit on a tablet's licenses?** Here there's none, and a preview or an acceptance lists them all. For 100 tablets with about 2,400 each, that runs out of time and gets 500. The sender then has to offer fewer, or release some.
-- **How many of the largest transfers have to be accepted at once?** Those that draw on the same licenses take turns. With 100 tablets and 200 apps in each, four finish within the 30 s that a request has. Others get 503, change nothing, and can be sent again.
+None.
 
 ## Rules that must always hold
 1. A school's licenses never leave that school.
 2. Assigned licenses never outnumber those purchased.
-3. Every cart slot holds at most one tablet.
+3. Every cart slot holds at most one tablet, and every tablet that isn't missing has a slot to itself.
 4. The receiving school never sees which students used a tablet before it arrived, nor whether any did, nor how many.
-5. Nothing moves until the receiving school's technician accepts, and then all of it moves, once.
-6. A transfer never costs a tablet a license that may go with it.
+5. No tablet or cart is transferred until the receiving school's technician accepts, and then all that isn't missing moves, once.
+6. A transfer never costs a working tablet a license that may go with it.
 7. A teacher is never told that a tablet is ready while it lacks something.
+8. A tablet that isn't working never holds a shared seat or a student, and is never called ready.
+9. A tablet that didn't arrive never becomes the receiving school's, unless it was that school's already.
 
 ## Other rules
-- A tablet is in at most one pending transfer, and can't be retired during it. A cart that's on offer takes no more tablets.
+- A tablet is in at most one pending transfer, and can't be retired or marked missing during it. It may be damaged or repaired. A cart that's on offer takes no more tablets.
 - A tablet that's on offer can still be given students, licenses and settings. What goes with it is worked out when it's accepted, so a preview reserves nothing.
-- A transfer's tablets are all from one school. Loose tablets are refused as a whole if the cart has too few free slots, or if one of them is in that cart already.
+- A transfer's tablets are all from one school. Loose tablets are refused as a whole if the cart has too few free slots for those that arrive, or if one of them is in that cart already, even one that's listed as missing.
 - Loose tablets take the lowest free slots, in the order of their old carts and slots. If seats run short, the lower slots get them.
+- A tablet gets one of its school's seats, and the district's if those have run out. No school has a quota on the district's.
+- A working tablet gives up only the licenses that must stay behind, even if its new classroom doesn't need the rest. The technician can then free those, a cart at a time.
+- A shortage of licenses doesn't stop a transfer. The tablets arrive, and are shown as lacking those apps.
+- A tablet may hold any number of licenses, and a preview or an acceptance reads them all. For 100 tablets with about 2,400 each, that runs out of time and gets 500. The sender then has to offer fewer, or release some.
+- Acceptances that draw on the same licenses take turns. With 100 tablets and 200 apps in each, four finish within the 30 s that a request has. Others get 503, change nothing, and can be sent again.
+- A school can't look up another's purchases. But a preview or an acceptance lists the sender's licenses that the arriving tablets release, and the gaps between ids show how many licenses, or students, the other schools have added.
+- A school doesn't see its own past students on a tablet that has left it, even once the tablet has come back. An admin does.
+- The time that an acceptance takes isn't private. Sealing 30 students adds about 2 ms to 20.
+- A technician may remove a device's own license, even one that an admin or another school recorded, and even while the tablet is on offer. It then arrives without it.
 - An owner has one license for an app, and buying more raises its `purchased`. That can't be lowered below what's assigned, and a shared license can't be removed while it's assigned.
 - A tablet holds one license for an app. A device's own license has one seat, is always assigned, and frees any other seat that the tablet had for that app.
 - Several students may share a tablet, and a student may have several. Both have to be at the same school.
@@ -35,3 +38,20 @@
 - Teachers can read every setting of their tablets, so settings aren't a place for secrets.
 - Serial numbers are stored in capitals and are unique in the district, so a school can learn that one is registered elsewhere.
 - A school's code, a classroom's code, a cart's size and an account's role and school never change.
+
+### A tablet's condition
+- A tablet that stops working frees its school's and the district's seats, and its students' assignments end. It keeps its device licenses, its own settings and its history.
+- Giving it a shared seat or a student gets 409 `not_working`, ahead of any other 409. It can still be given a device license or settings. Assign-licenses passes over it, and leaves it out of `still_missing`.
+- A damaged tablet keeps its slot, and can be transferred. Readiness says that it lacks `repair`, and lists the rest of what it lacks.
+- A missing tablet keeps its school and its name, and has no cart or slot. No teacher sees it, and it inherits the district's and its school's settings, but no classroom's. Offering it gets 409 `missing`. An admin can retire it.
+- A manager may set any condition. The classroom's teacher may set only `damaged`, and gets 403 for another even if the tablet has it. Setting the condition that a tablet has changes nothing.
+- A missing tablet that's found needs a `cart_id`, and at any other time that gets 400. It takes the cart's lowest free slot, and is renamed. The cart has to be at its own school (404, or `other_school` for an admin), not on offer (`in_transfer`) and with room (`no_room`), in that order.
+- A tablet that becomes working gets seats for its classroom's apps at once, as far as there are any. Its students don't come back.
+
+### Checking in
+- An id in `damaged_ids` or `missing_ids` that isn't in the transfer, or is in both, gets 400. One that's twice in the same list counts once.
+- A tablet that's listed as damaged, or was damaged already, arrives damaged and is given no seats. The reply lists its shared seats as released, and the classroom's apps that it lacks as missing.
+- One that's listed as missing becomes missing at the sending school, which keeps its local settings and still sees its past students. Any number may be missing. If all of a cart's are, the cart arrives empty.
+- Seats that damaged and missing tablets free are available to the working ones in the same acceptance, whatever their slots, wherever the license may be used.
+- The reply's `tablets` has only those that arrive. It lists the others in `missing_ids`, ascending, and says nothing else of them.
+- A tablet's `outcome` in a transfer is null unless that was accepted, and then never changes. Acceptances from before there were outcomes show `arrived`.

@@ -17,8 +17,8 @@ pub fn add_routes(edit router: http.Router<Text>) {
   router.query("GET /classrooms/:id/readiness", show_readiness)
 }
 
-// `own_keys` are those of its local and device settings. A page of their values could be 100 MB.
-data TabletRow is Row { tablet: Tablet, own_keys: List<Key> }
+// It has just the keys of a tablet's own settings, since a page of their values could be 100 MB.
+data TabletRow is Row { tablet: Tablet, local_keys: List<Key>, device_keys: List<Key> }
 
 data Readiness is Json { tablet: Tablet, is_ready: Bool, lacks: Needs }
 
@@ -28,7 +28,8 @@ fn show_readiness(user: User, edit tx: Tx, id: Int, paging: Paging) -> Page<Read
   inherited = configuration.inherited(user, edit tx, id)
   in_classroom: sql.Rows<TabletRow> = """
     select id, serial, name, school_id, cart_id, slot, transfer_id,
-      array(select jsonb_object_keys(tablet.local_settings || tablet.device_settings)) as own_keys
+      array(select jsonb_object_keys(tablet.local_settings)) as local_keys,
+      array(select jsonb_object_keys(tablet.device_settings)) as device_keys
     from {access.tablets(user)}
     where cart_id in (select cart.id from {access.carts(user)} where cart.classroom_id = {id})
     """
@@ -55,11 +56,12 @@ spec fn holds_app(holdings: [Holding], tablet_id: Int, app_id: Int) -> Bool {
   }
 }
 
-spec fn is_set(key: Key, inherited: Inherited, own_keys: [Key]) -> Bool {
+spec fn is_set(key: Key, inherited: Inherited, row: TabletRow) -> Bool {
   inherited.district.value.has(key)
     or inherited.school.value.has(key)
     or inherited.classroom.value.has(key)
-    or own_keys.has(key)
+    or row.local_keys.has(key)
+    or row.device_keys.has(key)
 }
 
 // `holdings` and `with_student` are about all of the page's tablets.
@@ -75,7 +77,7 @@ fn assess(
   // It's ready exactly when it has everything itself. What another tablet has never counts.
   claim result.is_ready
     == (needs.apps.all(app => holds_app(holdings, row.tablet.id, app.id))
-      and needs.settings.all(key => is_set(key, inherited, row.own_keys))
+      and needs.settings.all(key => is_set(key, inherited, row))
       and (with_student.has(row.tablet.id) or not needs.student))
 
   // All that it lacks is listed, and nothing else.
@@ -85,16 +87,17 @@ fn assess(
   }
 
   claim every key: Key {
-    result.lacks.settings.has(key)
-      == (needs.settings.has(key) and not is_set(key, inherited, row.own_keys))
+    result.lacks.settings.has(key) == (needs.settings.has(key) and not is_set(key, inherited, row))
   }
 
   claim result.lacks.student == (needs.student and not with_student.has(row.tablet.id))
 
   tablet = row.tablet
+  keys = inherited.keys() + row.local_keys + row.device_keys
+  prove every key: Key { keys.has(key) == is_set(key, inherited, row) }
   verdict = checklist.judge(needs, Equipment {
     app_ids: holdings.filter(held => held.tablet_id == tablet.id).map(held => held.license.app_id),
-    settings: Set.of(inherited.keys() + row.own_keys),
+    settings: Set.of(keys),
     has_student: with_student.has(tablet.id),
   })
 

@@ -53,3 +53,20 @@ test "readiness is paged in slot order, and is only of the caller's own classroo
     expect lincoln.teacher.get("/classrooms/{library}/readiness").status() == 404
   })
 }
+
+test "a needed setting counts among a tablet's local settings or its device settings" {
+  with_server(() => {
+    lincoln = add_site("LIN")
+    (room, cart) = (lincoln.classroom, add_cart(lincoln.classroom, 2))
+    (a, b) = (add_tablet(cart, "A"), add_tablet(cart, "B"))
+    needs = `{"app_ids":[],"settings":["tag","wifi"]}`
+    expect lincoln.technician.put("/classrooms/{room}/needs", needs).status() == 204
+    configure("/tablets/{a}/settings/local", `{"wifi":"Lincoln"}`)
+    configure("/tablets/{a}/settings/device", `{"tag":"7"}`)
+    configure("/tablets/{b}/settings/device", `{"wifi":"Lincoln"}`)
+
+    shown = lincoln.teacher.get("/classrooms/{room}/readiness")
+    expect shown.json_at("items.0.is_ready") == "true"
+    expect shown.json_at("items.1.lacks.settings") == `["tag"]`
+  })
+}

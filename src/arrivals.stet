@@ -11,7 +11,7 @@ import ./carts
 import ./classrooms { Classroom }
 import ./licensing { Plan }
 import ./placement { Slot }
-import ./provisioning { TabletPlan }
+import ./provisioning { Candidate, TabletPlan }
 import ./schools
 import ./transfers
 
@@ -118,7 +118,8 @@ fn work_out(manager: Manager, edit tx: Tx, incoming: Incoming, to: Destination) 
 
   ids = arriving.map(tablet => tablet.id)
   holdings = tx.all<Holding>("select * from {access.incoming_holdings(incoming)} order by app_id")
-  plans = provisioning.plan(manager, edit tx, ids, holdings, classroom)
+  candidates = ids.map(id => Candidate { id, is_working: true })
+  plans = provisioning.plan(manager, edit tx, candidates, holdings, classroom)
 
   // A student keeps a tablet that comes to their own classroom. These are the rows that the
   // technician could see anyway, so there are none if the tablets come from another school.

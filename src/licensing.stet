@@ -17,6 +17,9 @@ pub fn License.may_be_at(self, school_id: Int) -> Bool {
 // How many seats of each license are unassigned.
 pub type FreeSeats = Map<License, Size>
 
+// A tablet that's being planned for.
+pub data Holder { is_working: Bool, held: List<License> }
+
 // What happens to one tablet's licenses in a classroom.
 pub data Plan is Json {
   kept: List<License>,
@@ -56,11 +59,28 @@ spec fn given(plans: [Plan], license: License) -> Int {
   plans.sum(plan => plan.assigned.count(each => each == license))
 }
 
-// What a plan has to say of a tablet that holds `held`, however many seats are free.
-spec fn suits(plan: Plan, held: [License], school_id: Int, app_ids: [Int]) -> Bool {
-  // Another school's licenses stay behind, and all the others go with the tablet.
-  plan.released == held.filter(license => is_foreign(license, school_id))
-    and plan.kept == held.filter(license => not is_foreign(license, school_id))
+// Another school's licenses stay behind, and a tablet that isn't working keeps only its own.
+pub spec fn must_release(license: License, is_working: Bool, school_id: Int) -> Bool {
+  if is_working { is_foreign(license, school_id) } else { license.owner is not :device }
+}
+
+// How many of a license's seats are held by those of these tablets that aren't working.
+spec fn freed(tablets: [Holder], license: License) -> Int {
+  tablets.sum(tablet => if tablet.is_working {
+    0
+  } else {
+    tablet.held.count(each => each == license)
+  })
+}
+
+// What a plan has to say of a tablet, however many seats are free.
+spec fn suits(plan: Plan, tablet: Holder, school_id: Int, app_ids: [Int]) -> Bool {
+  // It gives up what it must, and keeps all the rest.
+  plan.released
+      == tablet.held.filter(license => must_release(license, tablet.is_working, school_id))
+    and plan.kept
+      == tablet.held.filter(license => not must_release(license, tablet.is_working, school_id))
+    and (tablet.is_working or plan.assigned.is_empty())
     // It's given only seats that may be at this school, one for each app that it needs and lacks.
     and plan.assigned.all(
       license => could_serve(license, license.app_id, school_id)
@@ -99,26 +119,33 @@ fn choose(free: FreeSeats, app_id: Int, school_id: Int) -> License? {
   fallback
 }
 
-// Plans for a tablet that holds `held` to be in a classroom that needs `app_ids`, and takes the
-// seats that it assigns out of `free`.
-fn plan_one(held: [License], school_id: Int, app_ids: [Int], edit free: FreeSeats) -> Plan {
-  claim suits(result, held, school_id, app_ids)
+fn Holder.may_keep(self, license: License, school_id: Int) -> Bool {
+  if @is_working { license.may_be_at(school_id) } else { license.owner is :device }
+}
+
+// Plans for a tablet to be in a classroom that needs `app_ids`, and takes the seats that it assigns
+// out of `free`.
+fn plan_one(tablet: Holder, school_id: Int, app_ids: [Int], edit free: FreeSeats) -> Plan {
+  claim suits(result, tablet, school_id, app_ids)
   claim every license: License {
     seats_of(free, license) + result.assigned.count(each => each == license)
       == seats_of(old free, license)
   }
 
-  claim every app_id in result.missing_app_ids { is_sold_out(free, app_id, school_id) }
+  claim every app_id in result.missing_app_ids {
+    not tablet.is_working or is_sold_out(free, app_id, school_id)
+  }
+
   claim every license in result.assigned {
     license.owner is :school or is_sold_out_locally(free, license.app_id, school_id)
   }
 
-  kept = held.filter(license => license.may_be_at(school_id))
+  kept = tablet.held.filter(license => tablet.may_keep(license, school_id))
   var assigned = List<License>(), missing_app_ids = List<Int>()
   for app_id in app_ids {
     if kept.any(license => license.app_id == app_id) { continue }
     if assigned.any(license => license.app_id == app_id) { continue }
-    if choose(free, app_id, school_id) is some(license) {
+    if tablet.is_working and choose(free, app_id, school_id) is some(license) {
       free[license] -= 1
       assigned.push(license)
     } else {
@@ -126,17 +153,33 @@ fn plan_one(held: [License], school_id: Int, app_ids: [Int], edit free: FreeSeat
     }
   }
 
-  released = held.filter(license => not license.may_be_at(school_id))
+  released = tablet.held.filter(license => not tablet.may_keep(license, school_id))
   Plan { kept, released, assigned, missing_app_ids }
 }
 
-// Returns a plan for each tablet, given what each holds. If seats run short, earlier ones get them.
-pub fn plan(
-  tablets: [List<License>],
-  school_id: Int,
-  app_ids: [Int],
-  free: FreeSeats,
-) -> List<Plan> {
+// Returns the free seats of the same licenses, once the tablets that aren't working have freed
+// theirs.
+fn after_freeing(free: FreeSeats, tablets: [Holder]) -> FreeSeats {
+  claim every license: License {
+    result.has(license) == free.has(license)
+      and (not free.has(license)
+        or seats_of(result, license) == seats_of(free, license) + freed(tablets, license))
+  }
+
+  var seats = copy free
+  for tablet in tablets {
+    if tablet.is_working { continue }
+    for license in tablet.held {
+      if seats.has(license) { seats[license] += 1 }
+    }
+  }
+
+  seats
+}
+
+// Returns a plan for each tablet. If seats run short, earlier ones get them. `free` lists each
+// license that may be assigned, even if it has no seat free, since one may be freed here.
+pub fn plan(tablets: [Holder], school_id: Int, app_ids: [Int], free: FreeSeats) -> List<Plan> {
   claim result.size == tablets.size
   claim every i in 0..tablets.size { suits(result[i], tablets[i], school_id, app_ids) }
 
@@ -145,10 +188,20 @@ pub fn plan(
     every license in each.kept + each.assigned { not is_foreign(license, school_id) }
   }
 
-  // No tablet loses a license that may go with it.
+  // No tablet that isn't working ends up with a shared seat.
   claim every i in 0..tablets.size {
-    every license in tablets[i] {
-      is_foreign(license, school_id) or result[i].kept.has(license)
+    every license in result[i].kept + result[i].assigned {
+      tablets[i].is_working or license.owner is :device
+    }
+  }
+
+  // No working tablet loses a license that may go with it, and no tablet loses one of its own.
+  claim every i in 0..tablets.size {
+    every license in tablets[i].held {
+      if license.owner is :device
+          or (tablets[i].is_working and not is_foreign(license, school_id)) {
+        result[i].kept.has(license)
+      }
     }
   }
 
@@ -156,18 +209,24 @@ pub fn plan(
   claim every i in 0..tablets.size {
     every license: License {
       result[i].released.has(license)
-        == (tablets[i].has(license) and is_foreign(license, school_id))
+        == (tablets[i].held.has(license)
+          and must_release(license, tablets[i].is_working, school_id))
     }
   }
 
-  // Together they're given no more seats than were free.
-  claim every license: License { given(result, license) <= seats_of(free, license) }
+  // Together they're given no more seats than were free, or are freed.
+  claim every license: License {
+    given(result, license) <= seats_of(free, license) + freed(tablets, license)
+  }
 
-  // A tablet goes without an app only if those before it took every seat that it could have had.
+  // A working tablet goes without an app only if those before it took every seat that it could have
+  // had.
   claim every i in 0..result.size {
     every app_id in result[i].missing_app_ids {
       every license, seats in free {
-        if could_serve(license, app_id, school_id) { given(result[..i], license) == seats }
+        if tablets[i].is_working and could_serve(license, app_id, school_id) {
+          given(result[..i], license) == seats + freed(tablets, license)
+        }
       }
     }
   }
@@ -179,13 +238,43 @@ pub fn plan(
         if shared.owner is :district
             and license.owner is :school
             and could_serve(license, shared.app_id, school_id) {
-          given(result[..i], license) == seats
+          given(result[..i], license) == seats + freed(tablets, license)
         }
       }
     }
   }
 
-  var left = copy free, plans = List<Plan>()
-  for held in tablets { plans.push(plan_one(held, school_id, app_ids, edit left)) }
+  available = after_freeing(free, tablets)
+  var left = copy available, plans = List<Plan>()
+  for tablet in tablets {
+    invariant every license: License {
+      given(plans, license) + seats_of(left, license) == seats_of(available, license)
+    }
+
+    invariant every i in 0..plans.size {
+      every app_id in plans[i].missing_app_ids {
+        every license: License {
+          if tablets[i].is_working and could_serve(license, app_id, school_id) {
+            given(plans[..i], license) == seats_of(available, license)
+          }
+        }
+      }
+    }
+
+    invariant every i in 0..plans.size {
+      every shared in plans[i].assigned {
+        every license: License {
+          if shared.owner is :district
+              and license.owner is :school
+              and could_serve(license, shared.app_id, school_id) {
+            given(plans[..i], license) == seats_of(available, license)
+          }
+        }
+      }
+    }
+
+    plans.push(plan_one(tablet, school_id, app_ids, edit left))
+  }
+
   plans
 }

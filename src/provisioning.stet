@@ -7,49 +7,58 @@ import ./access { Holding, LicenseRow, Manager }
 import ./carts
 import ./classrooms { Classroom }
 import ./licenses { Seat }
-import ./licensing { FreeSeats, License, Plan, is_foreign }
+import ./licensing { FreeSeats, Holder, License, Plan, is_foreign, must_release }
 
 pub fn add_routes(edit router: http.Router<Text>) {
   router.change("POST /carts/:id/assign-licenses", assign_needed)
   router.change("POST /carts/:id/release-unneeded-licenses", release_unneeded)
 }
 
+pub data Candidate { id: Int, is_working: Bool }
 pub data TabletPlan is Json { tablet_id: Int, licenses: Plan }
 
 // Plans for these tablets to be in the classroom, in the same order. `holdings` is what they hold,
-// which has to include any license that's for one of the classroom's apps, or is another school's.
+// which has to include any license that's for one of the classroom's apps, or has to be released.
 pub fn plan(
   manager: Manager,
   edit tx: Tx,
-  tablet_ids: [Int],
+  tablets: [Candidate],
   holdings: [Holding],
   classroom: Classroom,
 ) -> List<TabletPlan> {
-  claim if succeeds { result.map(each => each.tablet_id) == tablet_ids }
-
-  // Each tablet gives up exactly what it holds of another school's, and is given nothing of theirs.
   claim if succeeds {
-    every each in result {
+    result.map(each => each.tablet_id) == tablets.map(each => each.id)
+  }
+
+  // Each tablet gives up exactly what it must, of what it holds itself.
+  claim if succeeds {
+    every i in 0..tablets.size {
       every license: License {
-        each.licenses.released.has(license)
-          == (holdings.has(Holding { tablet_id: each.tablet_id, license })
-            and is_foreign(license, classroom.school_id))
+        result[i].licenses.released.has(license)
+          == (holdings.has(Holding { tablet_id: tablets[i].id, license })
+            and must_release(license, tablets[i].is_working, classroom.school_id))
       }
     }
   }
 
+  // It's given nothing of another school's, and nothing at all unless it's working.
   claim if succeeds {
-    every each in result {
-      every license in each.licenses.assigned { not is_foreign(license, classroom.school_id) }
+    every i in 0..tablets.size {
+      every license in result[i].licenses.assigned {
+        tablets[i].is_working and not is_foreign(license, classroom.school_id)
+      }
     }
   }
 
   app_ids = classrooms.needs(manager.user, edit tx, classroom.id).apps.map(app => app.id)
-  held =
-    tablet_ids.map(id => holdings.filter(each => each.tablet_id == id).map(each => each.license))
+  holders = tablets.map(tablet => Holder {
+    is_working: tablet.is_working,
+    held: holdings.filter(each => each.tablet_id == tablet.id).map(each => each.license),
+  })
+
   free = free_seats(manager, edit tx, classroom.school_id, app_ids)
-  plans = licensing.plan(held, classroom.school_id, app_ids, free)
-  List.filled_by(tablet_ids.size, i => TabletPlan { tablet_id: tablet_ids[i], licenses: plans[i] })
+  plans = licensing.plan(holders, classroom.school_id, app_ids, free)
+  List.filled_by(tablets.size, i => TabletPlan { tablet_id: tablets[i].id, licenses: plans[i] })
 }
 
 fn free_seats(manager: Manager, edit tx: Tx, school_id: Int, app_ids: [Int]) -> FreeSeats {
@@ -117,7 +126,8 @@ fn assign_needed(manager: Manager, edit tx: Tx, id: Int) -> Assigned {
   holdings = tx.all<Holding>(
     "select * from {access.needed_holdings(user, classroom.id)} where tablet_id = any({ids})"
   )
-  plans = plan(manager, edit tx, ids, holdings, classroom)
+  working = ids.map(tablet_id => Candidate { id: tablet_id, is_working: true })
+  plans = plan(manager, edit tx, working, holdings, classroom)
   save(manager, edit tx, plans)
   Assigned {
     assigned: plans.sum(each => each.licenses.assigned.size),

@@ -10,6 +10,7 @@ import server/http { SignedIn }
 import server/row_ids
 import server/tables
 import server/verbs
+import ./inspection { Condition }
 import ./licensing { License, Owner }
 import ./placement { Slot }
 
@@ -78,10 +79,13 @@ pub Manager is verbs.Caller<Text> {
   checks = ["not a teacher"]
 
   fn admit(take by: SignedIn<Text>, _: (), edit tx: Tx) -> Manager {
-    user = look_up(edit tx, by)
-    if user.reach is :own_classrooms(_) { fail error.forbidden("A teacher can't do this.") }
-    Manager { user }
+    look_up(edit tx, by).as_manager()
   }
+}
+
+pub fn User.as_manager(self) -> Manager {
+  if @reach is :own_classrooms(_) { fail error.forbidden("A teacher can't do this.") }
+  Manager { user: self }
 }
 
 pub Admin is verbs.Caller<Text> {
@@ -238,6 +242,11 @@ pub fn tablets(user: User) -> sql.Rows<Tablets> { tablets_in_reach(user).read_on
 
 pub fn managed_tablets(manager: Manager) -> Editable<Tablets> { tablets_in_reach(manager.user) }
 
+// This is the only change that a teacher may make to a tablet's row.
+pub fn mark_damaged(user: User, id: Int) -> sql.Statement {
+  "update {tablets_in_reach(user)} set condition = 'damaged' where id = {id}"
+}
+
 // ## Licenses
 
 pub type Licenses {}
@@ -298,6 +307,16 @@ pub fn check_may_buy_for_district(manager: Manager) {
 
 pub fn managed_seats(manager: Manager) -> Editable<Seats> {
   Seats.rows().restrict_to("tablet_id in (select id from {tablets(manager.user)})")
+}
+
+// It's for a tablet that stops working, which a teacher may report too.
+pub fn free_shared_seats(user: User, tablet_id: Int) -> sql.Statement {
+  """
+    delete from {Seats.rows()}
+    where tablet_id in (select tablet.id from {tablets(user)} where tablet.id = {tablet_id})
+      and exists (
+        select 1 from {Licenses.rows()} where license.id = seat.license_id and license.owner <> 'device')
+    """
 }
 
 pub data Holding is Row { tablet_id: Int, license: License }

@@ -6,8 +6,8 @@ import server/scenarios
 import server/two_worlds
 import ./district {
   Buyer, Site, accept_cart, accept_tablets, configure, lend, add_app, add_cart, add_site,
-  add_student, add_tablet, admin, created, offer_cart, offer_tablets, purchase, set_apps, test_keys,
-  with_distinct_ids, with_server,
+  add_student, add_tablet, admin, created, mark, offer_cart, offer_tablets, purchase, set_apps,
+  test_keys, with_distinct_ids, with_server,
 }
 
 with scenarios, Keys, keys.KeyChecks = test_keys()
@@ -173,6 +173,7 @@ fn set_up_school(name: Str) -> Customer {
   _ = tom.post("/licenses", unused)
   needs = json.object().put("app_ids", [app]).put("settings", [name]).finish()
   _ = tom.put("/classrooms/{room}/needs", needs)
+  for condition in ["damaged", "working"] { _ = mark(tom, tablet, condition) }
   _ = tom.put("/tablets/{tablet}/licenses/{license}", "")
   _ = tom.delete("/tablets/{tablet}/licenses/{license}")
   _ = tom.put("/tablets/{tablet}/licenses/{license}", "")
@@ -196,7 +197,12 @@ fn set_up_school(name: Str) -> Customer {
     people: [tom, site.teacher],
     staff: [admin()],
     staff_only: admin_routes,
-    refused: [(site.teacher, "POST PUT PATCH DELETE /* except /tablets/:id/students/:student_id")],
+    refused: [
+      (
+        site.teacher,
+        "POST PUT PATCH DELETE /* except /tablets/:id/students/:student_id /tablets/:id/condition",
+      ),
+    ],
   }
 }
 

@@ -119,10 +119,16 @@ fn Incoming.tablets(self) -> Editable<Tablets> {
   Tablets.rows().where("transfer_id = {@pending.transfer.id}")
 }
 
-pub data IncomingTablet is Row { id: Int, serial: Text, cart_id: Int, slot: Slot }
+pub data IncomingTablet is Row {
+  id: Int,
+  serial: Text,
+  cart_id: Int,
+  slot: Slot,
+  condition: Condition,
+}
 
 pub fn incoming_tablets(offer: Incoming) -> sql.Rows<IncomingTablet> {
-  "select id, serial, cart_id, slot from {offer.tablets()}"
+  "select id, serial, cart_id, slot, condition from {offer.tablets()}"
 }
 
 pub fn incoming_holdings(offer: Incoming) -> sql.Rows<Holding> {

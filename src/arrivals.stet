@@ -9,6 +9,7 @@ import server/verbs { Verbs }
 import ./access { Holding, Incoming, IncomingTablet, Manager, Tablets, Technician }
 import ./carts
 import ./classrooms { Classroom }
+import ./inspection { Condition }
 import ./licensing { Plan }
 import ./placement { Slot }
 import ./provisioning { Candidate, TabletPlan }
@@ -36,6 +37,7 @@ data TabletArrival is Json {
   serial: Text,
   name: Text,
   slot: Slot,
+  condition: Condition,
   licenses: Plan,
   kept_student_ids: List<Int>,
 }
@@ -118,7 +120,8 @@ fn work_out(manager: Manager, edit tx: Tx, incoming: Incoming, to: Destination) 
 
   ids = arriving.map(tablet => tablet.id)
   holdings = tx.all<Holding>("select * from {access.incoming_holdings(incoming)} order by app_id")
-  candidates = ids.map(id => Candidate { id, is_working: true })
+  candidates =
+    arriving.map(tablet => Candidate { id: tablet.id, is_working: tablet.condition is :working })
   plans = provisioning.plan(manager, edit tx, candidates, holdings, classroom)
 
   // A student keeps a tablet that comes to their own classroom. These are the rows that the
@@ -138,6 +141,7 @@ fn work_out(manager: Manager, edit tx: Tx, incoming: Incoming, to: Destination) 
       serial: arriving[i].serial,
       name: placement.tablet_name(school.code, classroom.code, cart_id, slots[i]),
       slot: slots[i],
+      condition: arriving[i].condition,
       licenses: plans[i].licenses,
       kept_student_ids: kept.filter(use => use.tablet_id == ids[i]).map(use => use.student_id),
     }),

@@ -262,5 +262,24 @@ pub Migrations is db.Schema {
           or exists (select 1 from transfer where id = new.transfer_id and status = 'pending')
         """,
     ).ignorable(),
+    // An older build would tell a teacher that a damaged tablet is ready.
+    db.step(
+      "add_condition",
+      """
+        alter table tablet add condition text not null default 'working'
+          check (condition in ('working', 'damaged', 'missing'))
+        """,
+    ).block_rollback(),
+    db_rules.always(
+      "only_working_tablets_are_used",
+      "tablet",
+      """
+        condition = 'working' or (
+          not exists (
+            select 1 from seat join license on license.id = seat.license_id
+            where seat.tablet_id = tablet.id and license.owner <> 'device')
+          and not exists (select 1 from assignment where tablet_id = tablet.id and ended_at is null))
+        """,
+    ),
   ]
 }

@@ -96,6 +96,26 @@ test "the database lets a tablet change schools only without its local settings"
   })
 }
 
+test "the database keeps shared seats and students off a tablet that isn't working" {
+  with_server(() => {
+    (lincoln, math, art) = (add_site("LIN"), add_app("Math"), add_app("Art"))
+    tablet = add_tablet(add_cart(lincoln.classroom, 1), "A")
+    lend(tablet, add_student(lincoln.classroom, "Ann"))
+    _ = buy(art, :device(tablet), 1)
+    license = buy(math, each(district.Buyer.district, :school(lincoln.id)), 1)
+    damage: Sql = "update tablet set condition = 'damaged'"
+    give_seat: Sql = "insert into seat values ({tablet}, {math}, {license})"
+    rule = "only_working_tablets_are_used"
+
+    expect outcome(damage).contains(rule)
+    expect outcome("update assignment set ended_at = now()") == "saved"
+    expect outcome(give_seat) == "saved" and outcome(damage).contains(rule)
+    expect outcome("delete from seat where license_id = {license}") == "saved"
+    expect outcome(damage) == "saved" and outcome(give_seat).contains(rule)
+    expect outcome("update assignment set ended_at = null").contains(rule)
+  })
+}
+
 test "the database lets a transfer end only once" {
   with_server(() => {
     lincoln = add_site("LIN")

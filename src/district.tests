@@ -112,6 +112,10 @@ pub fn add_tablet(cart: Int, serial: Str) -> Int {
   created(admin().post("/tablets", body))
 }
 
+pub fn mark(client: TestClient, tablet: Int, condition: Str) -> Reply {
+  client.put("/tablets/{tablet}/condition", json.object().put("condition", condition).finish())
+}
+
 pub type Buyer = district | school(Int) | device(Int)
 
 pub fn purchase(app: Int, buyer: Buyer, seats: Int) -> Text {

@@ -129,6 +129,7 @@ fn assign(manager: Manager, edit tx: Tx, id: Int, license_id: Int) {
   stock = find(manager, edit tx, license_id)
   license = stock.license()
 
+  if license.owner is not :device { tablet.check_working() }
   if not license.may_be_at(tablet.school_id) {
     fail error.conflict("That license is another school's.", code: "other_school")
   }

@@ -15,6 +15,7 @@ import ./apps
 import ./arrivals
 import ./carts
 import ./classrooms
+import ./conditions
 import ./configuration
 import ./database
 import ./licenses
@@ -32,6 +33,7 @@ fn add_routes(edit router: http.Router<Text>) {
   classrooms.add_routes(edit router)
   carts.add_routes(edit router)
   tablets.add_routes(edit router)
+  conditions.add_routes(edit router)
   licenses.add_routes(edit router)
   provisioning.add_routes(edit router)
   students.add_routes(edit router)

@@ -113,6 +113,21 @@ fn seat(tablet_id: Int, license: License) -> Seat {
   Seat { tablet_id, app_id: license.app_id, license_id: license.id }
 }
 
+// Gives seats to working tablets, which are in the classroom already, for the apps that they lack.
+pub fn fill_gaps(manager: Manager, edit tx: Tx, ids: [Int], classroom_id: Int) -> List<TabletPlan> {
+  claim before save(_, _, saved) { last plan returned planned and saved == planned }
+  claim if succeeds { save returned _ }
+
+  classroom = classrooms.find(manager.user, edit tx, classroom_id)
+  holdings = tx.all<Holding>(
+    "select * from {access.needed_holdings(manager.user, classroom_id)} where tablet_id = any({ids})"
+  )
+  working = ids.map(id => Candidate { id, is_working: true })
+  plans = plan(manager, edit tx, working, holdings, classroom)
+  save(manager, edit tx, plans)
+  plans
+}
+
 data Assigned is Json { assigned: Size, still_missing: Size }
 
 // Fills the gaps in a cart, as after a purchase or a change to its classroom's apps.
@@ -120,15 +135,12 @@ fn assign_needed(manager: Manager, edit tx: Tx, id: Int) -> Assigned {
   claim before save(_, _, saved) { last plan returned planned and saved == planned }
   claim if succeeds { save returned _ }
 
-  user = manager.user
-  classroom = classrooms.find(user, edit tx, carts.find(user, edit tx, id).classroom_id)
-  ids = tx.all<Int>("select id from {access.tablets(user)} where cart_id = {id} order by slot")
-  holdings = tx.all<Holding>(
-    "select * from {access.needed_holdings(user, classroom.id)} where tablet_id = any({ids})"
-  )
-  working = ids.map(tablet_id => Candidate { id: tablet_id, is_working: true })
-  plans = plan(manager, edit tx, working, holdings, classroom)
-  save(manager, edit tx, plans)
+  cart = carts.find(manager.user, edit tx, id)
+  ids = tx.all<Int>("""
+    select id from {access.tablets(manager.user)}
+    where cart_id = {id} and condition = 'working' order by slot
+    """)
+  plans = fill_gaps(manager, edit tx, ids, cart.classroom_id)
   Assigned {
     assigned: plans.sum(each => each.licenses.assigned.size),
     still_missing: plans.sum(each => each.licenses.missing_app_ids.size),

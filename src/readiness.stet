@@ -7,7 +7,7 @@ import server/verbs { Verbs }
 import ./access { Holding, User }
 import ./api { Paging }
 import ./apps { App }
-import ./checklist { Equipment, Needs }
+import ./checklist { Equipment, Lacks, Needs }
 import ./classrooms
 import ./configuration { Inherited }
 import ./layers { Key }
@@ -20,14 +20,14 @@ pub fn add_routes(edit router: http.Router<Text>) {
 // It has just the keys of a tablet's own settings, since a page of their values could be 100 MB.
 data TabletRow is Row { tablet: Tablet, local_keys: List<Key>, device_keys: List<Key> }
 
-data Readiness is Json { tablet: Tablet, is_ready: Bool, lacks: Needs }
+data Readiness is Json { tablet: Tablet, is_ready: Bool, lacks: Lacks }
 
 // It's worked out on each request, so it can't be out of date.
 fn show_readiness(user: User, edit tx: Tx, id: Int, paging: Paging) -> Page<Readiness> {
   needs = classrooms.needs(user, edit tx, id)
   inherited = configuration.inherited(user, edit tx, id)
   in_classroom: sql.Rows<TabletRow> = """
-    select id, serial, name, school_id, cart_id, slot, transfer_id,
+    select id, serial, name, school_id, cart_id, slot, condition, transfer_id,
       array(select jsonb_object_keys(tablet.local_settings)) as local_keys,
       array(select jsonb_object_keys(tablet.device_settings)) as device_keys
     from {access.tablets(user)}
@@ -74,9 +74,10 @@ fn assess(
 ) -> Readiness {
   claim result.tablet == row.tablet
 
-  // It's ready exactly when it has everything itself. What another tablet has never counts.
+  // It's ready exactly when it's working and has everything. What another tablet has never counts.
   claim result.is_ready
-    == (needs.apps.all(app => holds_app(holdings, row.tablet.id, app.id))
+    == (row.tablet.condition is :working
+      and needs.apps.all(app => holds_app(holdings, row.tablet.id, app.id))
       and needs.settings.all(key => is_set(key, inherited, row))
       and (with_student.has(row.tablet.id) or not needs.student))
 
@@ -91,11 +92,13 @@ fn assess(
   }
 
   claim result.lacks.student == (needs.student and not with_student.has(row.tablet.id))
+  claim result.lacks.repair == (row.tablet.condition is :damaged)
 
   tablet = row.tablet
   keys = inherited.keys() + row.local_keys + row.device_keys
   prove every key: Key { keys.has(key) == is_set(key, inherited, row) }
   verdict = checklist.judge(needs, Equipment {
+    condition: tablet.condition,
     app_ids: holdings.filter(held => held.tablet_id == tablet.id).map(held => held.license.app_id),
     settings: Set.of(keys),
     has_student: with_student.has(tablet.id),

@@ -21,7 +21,7 @@ test "a tablet is ready once it has each app, each setting and a student from th
     bare = lincoln.teacher.get(path)
     expect bare.json_at("items.0.is_ready") == "false"
     expect bare.json_at("items.0.lacks")
-      == `{"apps":[{"id":1,"name":"Math"}],"settings":["wifi"],"student":true}`
+      == `{"apps":[{"id":1,"name":"Math"}],"settings":["wifi"],"student":true,"repair":false}`
 
     ann = add_student(room, "Ann")
     lend(a, ann)
@@ -30,10 +30,11 @@ test "a tablet is ready once it has each app, each setting and a student from th
     equipped = lincoln.teacher.get(path)
     expect equipped.json_at("items.0.is_ready") == "true"
     expect equipped.json_at("items.1.lacks")
-      == `{"apps":[{"id":1,"name":"Math"}],"settings":[],"student":true}`
+      == `{"apps":[{"id":1,"name":"Math"}],"settings":[],"student":true,"repair":false}`
 
     _ = tom.put("/students/{ann}/classroom", with_id("classroom_id", add_classroom(lincoln, "LIB")))
-    expect tom.get(path).json_at("items.0.lacks") == `{"apps":[],"settings":[],"student":true}`
+    expect tom.get(path).json_at("items.0.lacks")
+      == `{"apps":[],"settings":[],"student":true,"repair":false}`
   })
 }
 

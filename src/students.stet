@@ -84,7 +84,9 @@ fn list_usage(user: User, edit tx: Tx, id: Int, paging: Paging) -> Page<Usage> {
 
 fn assign(user: User, edit tx: Tx, id: Int, student_id: Int) {
   tablet = tablets.find(user, edit tx, id)
-  check_same_school(find(user, edit tx, student_id), tablet.school_id)
+  student = find(user, edit tx, student_id)
+  tablet.check_working()
+  check_same_school(student, tablet.school_id)
   tx.execute("""
     insert into {access.open_assignments(user)} (tablet_id, student_id, school_id)
     values ({id}, {student_id}, {tablet.school_id}) on conflict do nothing

@@ -9,6 +9,7 @@ import ./access { Admin, Manager, User }
 import ./api { Added, Paging }
 import ./carts
 import ./classrooms
+import ./inspection { Condition }
 import ./placement { Slot }
 import ./schools
 
@@ -26,12 +27,19 @@ pub data Tablet is Json, Row {
   school_id: Int,
   cart_id: Int,
   slot: Slot,
+  condition: Condition,
   transfer_id: Int?,  // The pending transfer that it's in
 }
 
 pub fn Tablet.check_not_leaving(self) {
   if @transfer_id is some(id) {
     fail error.conflict("Tablet {@id} is in transfer {id}.", code: "in_transfer")
+  }
+}
+
+pub fn Tablet.check_working(self) {
+  if @condition is not :working {
+    fail error.conflict("Tablet {@id} is {@condition}.", code: "not_working")
   }
 }
 
@@ -46,12 +54,17 @@ fn is_serial(text: Str) -> Bool {
   1 <= text.size <= 40 and text.bytes.all(c => c.is_letter() or c.is_digit() or c == '-')
 }
 
-data Filter is http.Query { cart_id: Int? = none, serial: Serial? = none }
+data Filter is http.Query {
+  cart_id: Int? = none,
+  serial: Serial? = none,
+  condition: Condition? = none,
+}
 
 fn list_tablets(user: User, edit tx: Tx, filter: Filter, paging: Paging) -> Page<Tablet> {
   var rows = access.tablets(user)
   if filter.cart_id is some(id) { rows = rows.where("cart_id = {id}") }
   if filter.serial is some(serial) { rows = rows.where("serial = {serial.upper_ascii()}") }
+  if filter.condition is some(condition) { rows = rows.where("condition = {condition}") }
   tx.page<Tablet>(rows, "id", paging.page())
 }
 

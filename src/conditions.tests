@@ -1,0 +1,101 @@
+import keys
+import server/scenarios
+import ./district {
+  accept_cart, add_app, add_cart, add_classroom, add_student, add_tablet, admin, buy, configure,
+  created, effective, held, ids_at, lend, mark, offer_cart, refusal, test_keys, users_of,
+  with_server,
+}
+import ./lincoln { Start, assigned, readiness, set_up }
+
+with scenarios, Keys, keys.KeyChecks = test_keys()
+
+test "a damaged tablet gives up its seats and its student, and gets seats again once it's repaired" {
+  with_server(() => {
+    Start { lincoln, lincolns_math, districts_art, cart, b, d, ann, .. } = set_up()
+    (tom, teacher) = (lincoln.technician, lincoln.teacher)
+    expect mark(teacher, b, "damaged").status() == 204
+    expect teacher.get("/tablets/{b}").int_at("slot") == 2 and users_of(tom, b) == ["Ann (ended)"]
+    expect assigned(lincolns_math) == 3 and assigned(districts_art) == 2
+    expect readiness(lincoln.classroom) == [
+      "A working, ready",
+      "B damaged, lacks repair Math Art",
+      "C working, ready",
+      "D working, lacks Art",
+    ]
+    expect ids_at(teacher.get("/tablets?condition=damaged"), "items") == [b]
+    expect teacher.get("/tablets?condition=working").int_at("items.size") == 3
+
+    expect refusal(tom.put("/tablets/{b}/licenses/{lincolns_math}", "")) == "409 not_working"
+    expect refusal(teacher.put("/tablets/{b}/students/{ann}", "")) == "409 not_working"
+    expect tom.post("/carts/{cart}/assign-licenses", "").body == `{"assigned":1,"still_missing":0}`
+    expect held(d) == [lincolns_math, districts_art]
+    expect refusal(tom.put("/tablets/{b}/licenses/{districts_art}", "")) == "409 not_working"
+    expect mark(teacher, b, "working").status() == 403
+
+    expect mark(tom, b, "working").status() == 204
+    expect held(b) == [lincolns_math] and users_of(tom, b) == ["Ann (ended)"]
+    expect readiness(lincoln.classroom)[1] == "B working, lacks Art"
+  })
+}
+
+test "a damaged tablet keeps its own licenses and settings, and isn't ready even if they're enough" {
+  with_server(() => {
+    Start { lincoln, math, art, a, .. } = set_up()
+    for_math = buy(math, :device(a), 1)
+    configure("/tablets/{a}/settings/local", `{"text":"large"}`)
+    configure("/tablets/{a}/settings/device", `{"tag":"7"}`)
+    expect mark(lincoln.teacher, a, "damaged").status() == 204
+    expect held(a) == [for_math] and effective(lincoln.teacher, a) == "tag=7 text=large"
+
+    for_art = buy(art, :device(a), 1)
+    expect lincoln.technician.put("/tablets/{a}/licenses/{for_art}", "").status() == 204
+    expect readiness(lincoln.classroom)[0] == "A damaged, lacks repair"
+  })
+}
+
+test "a teacher's report also ends the assignments of other classrooms' students" {
+  with_server(() => {
+    Start { lincoln, b, .. } = set_up()
+    lend(b, add_student(add_classroom(lincoln, "LIB"), "Bo"))
+    expect mark(lincoln.teacher, b, "damaged").status() == 204
+    expect users_of(lincoln.technician, b) == ["Ann (ended)", "Bo (ended)"]
+  })
+}
+
+test "setting the condition that a tablet has changes nothing, and only some may set one" {
+  with_server(() => {
+    Start { lincoln, maple, lincolns_math, a, d, .. } = set_up()
+    for _ in 0..2 { expect mark(admin(), a, "damaged").status() == 204 }
+
+    // A has freed a seat for Art, which D lacks.
+    expect mark(lincoln.technician, d, "working").status() == 204 and held(d) == [lincolns_math]
+    expect mark(lincoln.teacher, d, "working").status() == 403
+    expect mark(lincoln.technician, d, "lost").status() == 400
+    expect lincoln.technician.get("/tablets?condition=lost").status() == 400
+
+    elsewhere = add_tablet(add_cart(add_classroom(lincoln, "LIB"), 1), "E")
+    for other in [lincoln.teacher, maple.technician] {
+      expect mark(other, elsewhere, "damaged").status() == 404
+    }
+  })
+}
+
+test "a tablet on offer may be damaged or repaired, and arrives as it is" {
+  with_server(() => {
+    Start { lincoln, maple, room_204, cart, a, b, .. } = set_up()
+    id = created(offer_cart(lincoln.technician, cart, maple.id))
+    for tablet in [a, b] {
+      expect mark(lincoln.teacher, tablet, "damaged").status() == 204
+    }
+
+    expect mark(lincoln.technician, b, "working").status() == 204
+
+    expect accept_cart(maple.technician, id, room_204).text_at("tablets.0.condition") == "damaged"
+    expect readiness(room_204) == [
+      "A damaged, lacks repair Math Art",
+      "B working, ready",
+      "C working, ready",
+      "D working, lacks Math",
+    ]
+  })
+}

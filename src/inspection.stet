@@ -1,0 +1,7 @@
+// What condition a tablet is in.
+import json { Json }
+import sql { Row }
+
+pub type Condition = working | damaged
+pub Condition is Json
+pub Condition is Row

@@ -234,13 +234,27 @@ pub Tablets is row_ids.Table {
   fn column() -> row_ids.Column { Tablets.whole().ids_in("id") }
 }
 
+// A missing tablet is at a school but in no classroom, so no teacher reaches it.
 fn tablets_in_reach(user: User) -> Editable<Tablets> {
-  Tablets.rows().restrict_to("cart_id in (select id from {carts(user)})")
+  match user.reach {
+    :district => Tablets.rows()
+    :school(school_id) => Tablets.rows().restrict_to("school_id = {school_id}")
+    :own_classrooms(_) => Tablets.rows().restrict_to("cart_id in (select id from {carts(user)})")
+  }
 }
 
 pub fn tablets(user: User) -> sql.Rows<Tablets> { tablets_in_reach(user).read_only() }
 
 pub fn managed_tablets(manager: Manager) -> Editable<Tablets> { tablets_in_reach(manager.user) }
+
+// It mustn't test the tablets' school_id, or Postgres may read them by that index and not by
+// one_per_slot. The loser of a race for a slot would then be refused, and not run again.
+pub fn taken_slots(user: User, cart_id: Int) -> sql.Statement<Slot> {
+  """
+    select slot from {Tablets.rows()}
+    where slot is not null and cart_id in (select cart.id from {carts(user)} where cart.id = {cart_id})
+    """
+}
 
 // This is the only change that a teacher may make to a tablet's row.
 pub fn mark_damaged(user: User, id: Int) -> sql.Statement {

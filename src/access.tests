@@ -173,7 +173,9 @@ fn set_up_school(name: Str) -> Customer {
   _ = tom.post("/licenses", unused)
   needs = json.object().put("app_ids", [app]).put("settings", [name]).finish()
   _ = tom.put("/classrooms/{room}/needs", needs)
-  for condition in ["damaged", "working"] { _ = mark(tom, tablet, condition) }
+  for condition in ["damaged", "missing"] { _ = mark(tom, tablet, condition) }
+  _ = mark(tom, tablet, "working", cart)
+  _ = mark(tom, register(tom, cart, "{name}-d"), "missing")
   _ = tom.put("/tablets/{tablet}/licenses/{license}", "")
   _ = tom.delete("/tablets/{tablet}/licenses/{license}")
   _ = tom.put("/tablets/{tablet}/licenses/{license}", "")

@@ -127,8 +127,12 @@ pub data IncomingTablet is Row {
   condition: Condition,
 }
 
+// This is all of them, since a constraint keeps a tablet in its slot while it's on offer.
 pub fn incoming_tablets(offer: Incoming) -> sql.Rows<IncomingTablet> {
-  "select id, serial, cart_id, slot, condition from {offer.tablets()}"
+  """
+    select id, serial, cart_id, slot, condition from {offer.tablets()}
+    where cart_id is not null and slot is not null
+    """
 }
 
 pub fn incoming_holdings(offer: Incoming) -> sql.Rows<Holding> {

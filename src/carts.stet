@@ -37,7 +37,7 @@ pub fn find(user: User, edit tx: Tx, id: Int) -> Cart {
 // It fails for a cart that's on offer, so that a school is sent just what it was offered.
 pub fn free_slots(manager: Manager, edit tx: Tx, cart: Cart) -> List<Slot> {
   cart.check_not_leaving()
-  taken = tx.all<Slot>("select slot from {access.tablets(manager.user)} where cart_id = {cart.id}")
+  taken = tx.all<Slot>(access.taken_slots(manager.user, cart.id))
   placement.free_slots(cart.slots, taken)
 }
 

@@ -2,8 +2,8 @@ import keys
 import server/scenarios
 import ./district {
   accept_cart, add_app, add_cart, add_classroom, add_student, add_tablet, admin, buy, configure,
-  created, effective, held, ids_at, lend, mark, offer_cart, refusal, test_keys, users_of,
-  with_server,
+  created, effective, held, ids_at, lend, mark, offer_cart, offer_tablets, refusal, test_keys,
+  users_of, with_server,
 }
 import ./lincoln { Start, assigned, readiness, set_up }
 
@@ -11,7 +11,7 @@ with scenarios, Keys, keys.KeyChecks = test_keys()
 
 test "a damaged tablet gives up its seats and its student, and gets seats again once it's repaired" {
   with_server(() => {
-    Start { lincoln, lincolns_math, districts_art, cart, b, d, ann, .. } = set_up()
+    Start { lincoln, lincolns_math, districts_art, cart, a, b, d, ann, .. } = set_up()
     (tom, teacher) = (lincoln.technician, lincoln.teacher)
     expect mark(teacher, b, "damaged").status() == 204
     expect teacher.get("/tablets/{b}").int_at("slot") == 2 and users_of(tom, b) == ["Ann (ended)"]
@@ -31,6 +31,7 @@ test "a damaged tablet gives up its seats and its student, and gets seats again 
     expect held(d) == [lincolns_math, districts_art]
     expect refusal(tom.put("/tablets/{b}/licenses/{districts_art}", "")) == "409 not_working"
     expect mark(teacher, b, "working").status() == 403
+    expect mark(teacher, a, "missing").status() == 403
 
     expect mark(tom, b, "working").status() == 204
     expect held(b) == [lincolns_math] and users_of(tom, b) == ["Ann (ended)"]
@@ -89,6 +90,7 @@ test "a tablet on offer may be damaged or repaired, and arrives as it is" {
     }
 
     expect mark(lincoln.technician, b, "working").status() == 204
+    expect refusal(mark(lincoln.technician, b, "missing")) == "409 in_transfer"
 
     expect accept_cart(maple.technician, id, room_204).text_at("tablets.0.condition") == "damaged"
     expect readiness(room_204) == [
@@ -97,5 +99,69 @@ test "a tablet on offer may be damaged or repaired, and arrives as it is" {
       "C working, ready",
       "D working, lacks Math",
     ]
+  })
+}
+
+test "a missing tablet leaves its classroom and frees its slot" {
+  with_server(() => {
+    Start { lincoln, cart, d, .. } = set_up()
+    (tom, teacher) = (lincoln.technician, lincoln.teacher)
+    expect mark(tom, d, "missing").status() == 204
+    expect teacher.get("/tablets/{d}").status() == 404
+    expect mark(teacher, d, "damaged", cart).status() == 404
+    expect teacher.get("/tablets?condition=missing").int_at("items.size") == 0
+    expect readiness(lincoln.classroom)
+      == ["A working, ready", "B working, ready", "C working, ready"]
+
+    expect tom.get("/tablets/{add_tablet(cart, "E")}").int_at("slot") == 4
+    expect refusal(mark(tom, d, "working", cart)) == "409 no_room"
+    expect tom.get("/tablets/{d}").body
+      == `{"id":4,"serial":"D","name":"LIN-101-C1-04","school_id":1,"cart_id":null,"slot":null,"condition":"missing"}`
+  })
+}
+
+test "a missing tablet keeps what's its own, and can be retired but not used or offered" {
+  with_server(() => {
+    Start { lincoln, maple, math, lincolns_math, districts_art, a, b, ann, .. } = set_up()
+    (tom, own) = (lincoln.technician, buy(math, :device(b), 1))
+    configure("/settings", `{"filter":"strict"}`)
+    configure("/schools/{lincoln.id}/settings", `{"wifi":"Lincoln"}`)
+    configure("/classrooms/{lincoln.classroom}/settings", `{"camera":"off"}`)
+    configure("/tablets/{b}/settings/local", `{"text":"large"}`)
+    configure("/tablets/{b}/settings/device", `{"tag":"7"}`)
+    for _ in 0..2 { expect mark(tom, b, "missing").status() == 204 }
+
+    expect held(b) == [own] and assigned(districts_art) == 2
+    expect tom.get("/licenses/{own}").status() == 200 and users_of(tom, b) == ["Ann (ended)"]
+    expect effective(tom, b) == "filter=strict tag=7 text=large wifi=Lincoln"
+    expect refusal(tom.put("/tablets/{b}/licenses/{lincolns_math}", "")) == "409 not_working"
+    expect refusal(tom.put("/tablets/{b}/students/{ann}", "")) == "409 not_working"
+    expect refusal(offer_tablets(tom, [a, b], maple.id)) == "409 missing"
+    expect maple.technician.get("/tablets/{b}").status() == 404
+    expect admin().delete("/tablets/{b}").status() == 204
+  })
+}
+
+test "a tablet that's found takes the lowest free slot of a cart at its own school" {
+  with_server(() => {
+    Start { lincoln, maple, lincolns_math, districts_art, cart, a, c, .. } = set_up()
+    (tom, maples_cart) = (lincoln.technician, add_cart(maple.classroom, 1))
+    expect mark(tom, a, each("working", "damaged", "missing"), cart).status() == 400
+    for tablet in [a, c] { expect mark(tom, tablet, "missing").status() == 204 }
+    expect mark(tom, c, "missing", cart).status() == 400
+    expect mark(tom, c, "working").status() == 400 and mark(tom, c, "damaged").status() == 400
+    expect mark(tom, c, "working", maples_cart).status() == 404
+    expect refusal(mark(admin(), c, "working", maples_cart)) == "409 other_school"
+
+    offer = created(offer_cart(tom, cart, maple.id))
+    expect refusal(mark(tom, c, "working", cart)) == "409 in_transfer"
+    expect tom.post("/transfers/{offer}/cancel", "").status() == 204
+
+    expect mark(tom, c, "working", cart).status() == 204
+    expect mark(admin(), a, "damaged", cart).status() == 204
+    expect tom.get("/tablets/{c}").text_at("name") == "LIN-101-C1-01"
+    expect tom.get("/tablets/{a}").text_at("name") == "LIN-101-C1-03"
+    expect held(c) == [lincolns_math, districts_art] and held(a).is_empty()
+    expect readiness(lincoln.classroom)[2] == "A damaged, lacks repair Math Art"
   })
 }

@@ -91,16 +91,30 @@ fn Inherited.under(self, own: Own) -> Layers {
   }
 }
 
-data Placed is Row { classroom_id: Int, own: Own }
+// What a missing tablet inherits, since it's in no classroom. The user has to reach the school.
+fn inherited_at_school(user: User, edit tx: Tx, school_id: Int) -> Inherited {
+  Inherited {
+    district: AsText(show_district(user, edit tx).settings),
+    school: AsText(show_school(user, edit tx, school_id).settings),
+    classroom: AsText(Settings()),
+  }
+}
+
+data Placed is Row { school_id: Int, classroom_id: Int?, own: Own }
 data TabletSettings is Json { effective: Settings, layers: Layers }
 
 fn show_tablet(user: User, edit tx: Tx, id: Int) -> TabletSettings {
   tablet = error.found(tx.one<Placed>("""
-    select classroom_id, local_settings, device_settings
-    from {access.tablets(user)} join {access.carts(user)} on cart.id = tablet.cart_id
+    select tablet.school_id, classroom_id, local_settings, device_settings
+    from {access.tablets(user)} left join {access.carts(user)} on cart.id = tablet.cart_id
     where tablet.id = {id}
     """))
-  all = inherited(user, edit tx, tablet.classroom_id).under(tablet.own)
+  from_place = match tablet.classroom_id {
+    some(classroom_id) => inherited(user, edit tx, classroom_id)
+    none => inherited_at_school(user, edit tx, tablet.school_id)
+  }
+
+  all = from_place.under(tablet.own)
   TabletSettings { effective: all.effective(), layers: all }
 }
 

@@ -281,5 +281,33 @@ pub Migrations is db.Schema {
           and not exists (select 1 from assignment where tablet_id = tablet.id and ended_at is null))
         """,
     ),
+    // A missing tablet is in no cart, so its school reaches it by its school_id.
+    db.step(
+      "let_tablets_go_missing",
+      """
+        alter table tablet
+          alter cart_id drop not null,
+          alter slot drop not null,
+          add foreign key (school_id) references school,
+          add constraint in_a_slot_unless_missing
+            check ((condition = 'missing') = (cart_id is null) and (cart_id is null) = (slot is null)),
+          add constraint missing_is_not_on_offer check (condition <> 'missing' or transfer_id is null);
+        create index tablet_by_school on tablet (school_id, id)
+        """,
+    ),
+    db_rules.on_update(
+      "tablets_move_if_accepted_or_missing",
+      "tablet",
+      """
+        case
+          when 'missing' in (old.condition, new.condition) then new.school_id = old.school_id
+          else (new.school_id = old.school_id and new.cart_id = old.cart_id and new.slot = old.slot)
+            or exists (
+              select 1 from transfer
+              where id = old.transfer_id and status = 'accepted' and to_school_id = new.school_id)
+        end
+        """,
+    ),
+    db_rules.drop("tablets_move_when_accepted"),
   ]
 }

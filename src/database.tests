@@ -50,6 +50,31 @@ test "the database keeps each tablet in a slot of its own" {
   })
 }
 
+test "the database takes a slot from just the missing tablets, and keeps those at their school" {
+  with_server(() => {
+    (lincoln, maple) = (add_site("LIN"), add_site("MAP"))
+    (here, there) = (add_cart(lincoln.classroom, 1), add_cart(maple.classroom, 1))
+    offer = created(offer_tablets(admin(), [add_tablet(here, "A")], maple.id))
+    halfway: List<Sql> = ["condition = 'missing'", "slot = null", "cart_id = null, slot = null"]
+    for change in halfway {
+      expect outcome("update tablet set {change}").contains("in_a_slot_unless_missing")
+    }
+
+    lose: Sql = "update tablet set condition = 'missing', cart_id = null, slot = null"
+    find: Sql = "update tablet set condition = 'working', slot = 1"
+    rule = "tablets_move_if_accepted_or_missing"
+    expect outcome(lose).contains("missing_is_not_on_offer")
+    expect outcome(
+      accepting(maple.technician_id, "{lose}, transfer_id = null, school_id = {maple.id}")
+    ).contains(rule)
+    expect admin().post("/transfers/{offer}/cancel", "").status() == 204
+    expect outcome(lose) == "saved"
+    expect outcome("update tablet set school_id = {maple.id}").contains(rule)
+    expect outcome("{find}, school_id = {maple.id}, cart_id = {there}").contains(rule)
+    expect outcome("{find}, cart_id = {here}") == "saved"
+  })
+}
+
 test "the database keeps licenses with their owners, and within what was purchased" {
   with_server(() => {
     (lincoln, maple, math) = (add_site("LIN"), add_site("MAP"), add_app("Math"))
@@ -142,7 +167,10 @@ test "the database lets a tablet move only as its own transfer is accepted" {
       move,
       accepting(maple.technician_id, move_both),
     ]
-    for write in refused { expect outcome(write).contains("tablets_move_when_accepted") }
+    for write in refused {
+      expect outcome(write).contains("tablets_move_if_accepted_or_missing")
+    }
+
     expect outcome(accepting(maple.technician_id, move)) == "saved"
   })
 }

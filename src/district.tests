@@ -112,8 +112,9 @@ pub fn add_tablet(cart: Int, serial: Str) -> Int {
   created(admin().post("/tablets", body))
 }
 
-pub fn mark(client: TestClient, tablet: Int, condition: Str) -> Reply {
-  client.put("/tablets/{tablet}/condition", json.object().put("condition", condition).finish())
+pub fn mark(client: TestClient, tablet: Int, condition: Str, cart: Int? = none) -> Reply {
+  body = json.object().put("condition", condition).put("cart_id", cart).finish()
+  client.put("/tablets/{tablet}/condition", body)
 }
 
 pub type Buyer = district | school(Int) | device(Int)

@@ -2,6 +2,6 @@
 import json { Json }
 import sql { Row }
 
-pub type Condition = working | damaged
+pub type Condition = working | damaged | missing
 pub Condition is Json
 pub Condition is Row

@@ -5,7 +5,7 @@ import server/scenarios
 import server/test_db
 import ./district {
   accept_cart, accept_tablets, add_app, add_cart, add_site, add_student, add_tablet, admin, buy,
-  created, held, lend, offer_cart, offer_tablets, set_apps, test_keys, users_of, with_server,
+  created, held, lend, mark, offer_cart, offer_tablets, set_apps, test_keys, users_of, with_server,
 }
 
 with scenarios, Keys, keys.KeyChecks = test_keys()
@@ -40,6 +40,62 @@ test "of two tablets that are accepted into one free slot at once, one gets it" 
     statuses = tasks.map_index(2, i => accept_tablets(maple.technician, offers[i], to).status())
     expect statuses.sorted() == [200, 409]
     expect lincoln.technician.get("/tablets").int_at("items.size") == 1
+  })
+}
+
+test "tablets that are found, registered and accepted into a cart at once each get a slot" {
+  with_server(() => {
+    lincoln = add_site("LIN")
+    (tom, from, to) =
+      (lincoln.technician, add_cart(lincoln.classroom, 3), add_cart(lincoln.classroom, 4))
+    lost = ["A", "B"].map(serial => add_tablet(from, serial))
+    for tablet in lost { expect mark(tom, tablet, "missing").status() == 204 }
+    id = created(offer_tablets(tom, [add_tablet(from, "C")], lincoln.id))
+
+    statuses = tasks.map_index(4, i => match i {
+      0 | 1 => mark(tom, lost[i], "working", to).status()
+      2 => accept_tablets(tom, id, to).status()
+      else => tom.post("/tablets", `{"serial":"D","cart_id":2}`).status()
+    })
+
+    expect statuses == [204, 204, 200, 201]
+    expect tom.get("/tablets?cart_id={to}").int_at("items.size") == 4
+  })
+}
+
+test "a tablet that's marked missing and offered at once is one or the other" {
+  with_server(() => {
+    lincoln = add_site("LIN")
+    (tom, tablet) = (lincoln.technician, add_tablet(add_cart(lincoln.classroom, 1), "A"))
+    statuses = tasks.map_index(2, i => {
+      if i == 0 { return mark(tom, tablet, "missing").status() }
+      offer_tablets(tom, [tablet], lincoln.id).status()
+    })
+
+    is_missing = tom.get("/tablets/{tablet}").text_at("condition") == "missing"
+    expect statuses == if is_missing { [204, 409] } else { [409, 201] }
+  })
+}
+
+test "a student or a seat that's given as a tablet stops working doesn't stay on it" {
+  with_server(() => {
+    lincoln = add_site("LIN")
+    (tom, tablet) = (lincoln.technician, add_tablet(add_cart(lincoln.classroom, 1), "A"))
+    (ann, license) = (add_student(lincoln.classroom, "Ann"), buy(add_app("Math"), :district, 1))
+    (condition, delay) = (each("damaged", "missing"), 1ms * each(0, 1, 3))
+    statuses = tasks.map_index(3, i => {
+      if i == 0 {
+        scenarios.wait(delay)
+        return mark(tom, tablet, condition).status()
+      }
+
+      path = if i == 1 { "students/{ann}" } else { "licenses/{license}" }
+      tom.put("/tablets/{tablet}/{path}", "").status()
+    })
+
+    expect statuses[0] == 204 and statuses[1..].all(status => status is 204 | 409)
+    expect users_of(tom, tablet) == if statuses[1] == 204 { ["Ann (ended)"] } else { [] }
+    expect held(tablet).is_empty()
   })
 }
 

@@ -1,5 +1,6 @@
-// Tablets, each in one slot of a cart.
+// Tablets, each in one slot of a cart unless it's missing.
 import error
+import format { Flat }
 import json { Json }
 import sql { Row }
 import server/db { Page, Tx }
@@ -7,7 +8,7 @@ import server/http { Created }
 import server/verbs { Verbs }
 import ./access { Admin, Manager, User }
 import ./api { Added, Paging }
-import ./carts
+import ./carts { Cart }
 import ./classrooms
 import ./inspection { Condition }
 import ./placement { Slot }
@@ -20,16 +21,21 @@ pub fn add_routes(edit router: http.Router<Text>) {
   router.change("DELETE /tablets/:id", retire)
 }
 
+// Both are none for a missing tablet. They're then sent as null, where another none is left out.
+pub data Place is Row { cart_id: Int?, slot: Slot? }
+pub Place is Json { writes_null = true }
+
 pub data Tablet is Json, Row {
   id: Int,
   serial: Text,
   name: Text,
   school_id: Int,
-  cart_id: Int,
-  slot: Slot,
+  place: Flat<Place>,
   condition: Condition,
   transfer_id: Int?,  // The pending transfer that it's in
 }
+
+pub fn Tablet.cart_id(self) -> Int? { @place.value.cart_id }
 
 pub fn Tablet.check_not_leaving(self) {
   if @transfer_id is some(id) {
@@ -79,15 +85,18 @@ fn register(manager: Manager, edit tx: Tx, new: NewTablet) -> Created<Added> {
     fail error.conflict("That slot has a tablet.", code: "slot_taken")
   }
 
-  classroom = classrooms.find(manager.user, edit tx, cart.classroom_id)
-  name =
-    placement.tablet_name(schools.find(edit tx, cart.school_id).code, classroom.code, cart.id, slot)
+  name = name_in(manager.user, edit tx, cart, slot)
   added = tx.execute_one<Added>("""
     insert into {access.managed_tablets(manager)} (serial, name, school_id, cart_id, slot)
     values ({new.serial.upper_ascii()}, {name}, {cart.school_id}, {cart.id}, {slot})
     on conflict (serial) do nothing returning id
     """)
   Created(added else fail error.conflict("That serial is registered.", code: "serial_taken"))
+}
+
+pub fn name_in(user: User, edit tx: Tx, cart: Cart, slot: Slot) -> Text {
+  classroom = classrooms.find(user, edit tx, cart.classroom_id)
+  placement.tablet_name(schools.find(edit tx, cart.school_id).code, classroom.code, cart.id, slot)
 }
 
 // This also erases what other schools recorded about the tablet, so it's for an admin.

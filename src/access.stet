@@ -10,7 +10,7 @@ import server/http { SignedIn }
 import server/row_ids
 import server/tables
 import server/verbs
-import ./inspection { Condition }
+import ./inspection { Condition, Outcome }
 import ./licensing { License, Owner }
 import ./placement { Slot }
 

@@ -41,12 +41,12 @@ pub fn outgoing_items(manager: Manager) -> Editable<TransferItems> {
   TransferItems.rows().restrict_to("transfer_id in (select id from {outgoing_transfers(manager)})")
 }
 
-pub data ManifestLine is Row { transfer_id: Int, id: Int, serial: Text }
+pub data ManifestLine is Row { transfer_id: Int, id: Int, serial: Text, outcome: Outcome? }
 
 // The tablets in each of a manager's transfers, wherever they are now.
 pub fn manifests(manager: Manager) -> sql.Rows<ManifestLine> {
   """
-    select transfer_item.transfer_id, tablet.id, tablet.serial
+    select transfer_item.transfer_id, tablet.id, tablet.serial, transfer_item.outcome
     from {TransferItems.rows()} join {Tablets.rows()} on tablet.id = transfer_item.tablet_id
     where transfer_item.transfer_id in (select id from {transfers(manager)})
     """
@@ -165,5 +165,16 @@ pub fn move_tablet(offer: Incoming, id: Int, cart_id: Int, slot: Slot, name: Str
     set school_id = {offer.pending.transfer.to_school_id}, cart_id = {cart_id}, slot = {slot},
       name = {name}
     where id = {id}
+    """
+}
+
+// The tablets have to have their new conditions by now.
+pub fn record_outcomes(offer: Incoming) -> sql.Statement {
+  """
+    update {TransferItems.rows()}
+    set outcome = (
+      select case tablet.condition when 'working' then 'arrived' else tablet.condition end
+      from {Tablets.rows()} where tablet.id = transfer_item.tablet_id)
+    where transfer_id = {offer.pending.transfer.id}
     """
 }

@@ -61,6 +61,7 @@ fn accept(technician: Technician, edit tx: Tx, id: Int, to: Destination) -> Arri
   incoming = access.incoming(technician, edit tx, id)
   arrival = work_out(technician.manager, edit tx, incoming, to)
   carry_out(technician.manager, edit tx, incoming, arrival)
+  tx.execute(access.record_outcomes(incoming))
   transfers.close(edit tx, incoming.pending, :accepted)
   arrival
 }

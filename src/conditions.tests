@@ -5,7 +5,7 @@ import ./district {
   created, effective, held, ids_at, lend, mark, offer_cart, offer_tablets, refusal, test_keys,
   users_of, with_server,
 }
-import ./lincoln { Start, assigned, readiness, set_up }
+import ./lincoln { Start, assigned, outcomes, readiness, set_up }
 
 with scenarios, Keys, keys.KeyChecks = test_keys()
 
@@ -81,7 +81,7 @@ test "setting the condition that a tablet has changes nothing, and only some may
   })
 }
 
-test "a tablet on offer may be damaged or repaired, and arrives as it is" {
+test "a tablet on offer may be damaged or repaired, and its outcome is how it arrived" {
   with_server(() => {
     Start { lincoln, maple, room_204, cart, a, b, .. } = set_up()
     id = created(offer_cart(lincoln.technician, cart, maple.id))
@@ -99,6 +99,10 @@ test "a tablet on offer may be damaged or repaired, and arrives as it is" {
       "C working, ready",
       "D working, lacks Math",
     ]
+
+    expect mark(maple.technician, a, "working").status() == 204
+    expect mark(maple.technician, b, "missing").status() == 204
+    expect outcomes(lincoln.technician, id) == "damaged arrived arrived arrived"
   })
 }
 

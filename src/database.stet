@@ -309,5 +309,45 @@ pub Migrations is db.Schema {
         """,
     ),
     db_rules.drop("tablets_move_when_accepted"),
+    db.step(
+      "add_outcome",
+      "alter table transfer_item add outcome text check (outcome in ('arrived', 'damaged', 'missing'))",
+    ),
+    db_rules.on_update(
+      "outcomes_are_set_once_accepted",
+      "transfer_item",
+      """
+        old.outcome is null
+          and exists (select 1 from transfer where id = new.transfer_id and status = 'accepted')
+        """,
+    ),
+    db_rules.on_update(
+      "receiver_accepts_all_that_arrives",
+      "transfer",
+      """
+        new.status <> 'accepted' or (
+          exists (
+            select 1 from account
+            where id = new.decided_by and role = 'technician' and school_id = new.to_school_id)
+          and not exists (select 1 from cart where id = new.cart_id and school_id <> new.to_school_id)
+          and not exists (
+            select 1 from transfer_item join tablet on tablet.id = transfer_item.tablet_id
+            where transfer_item.transfer_id = new.id
+              and (transfer_item.outcome is null
+                or (transfer_item.outcome, tablet.condition, tablet.school_id) not in (
+                  ('arrived', 'working', new.to_school_id),
+                  ('damaged', 'damaged', new.to_school_id),
+                  ('missing', 'missing', new.from_school_id)))))
+        """,
+    ),
+    db_rules.drop("receiver_accepts_it_all"),
+    // This comes after that rule, so that an older build can't accept one more without outcomes.
+    db.step(
+      "fill_outcome",
+      """
+        update transfer_item set outcome = 'arrived'
+        where outcome is null and transfer_id in (select id from transfer where status = 'accepted')
+        """,
+    ),
   ]
 }

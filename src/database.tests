@@ -20,9 +20,10 @@ fn outcome(write: Sql) -> Text {
 }
 
 // Returns a statement that makes `change` while it has `account` accept each pending transfer.
-fn accepting(account: Int, change: Sql) -> Sql {
+fn accepting(account: Int, change: Sql, each_outcome: Str? = "arrived") -> Sql {
   """
-    with ended as (update transfer set status = 'accepted', decided_by = {account} where status = 'pending')
+    with ended as (update transfer set status = 'accepted', decided_by = {account} where status = 'pending' returning id),
+      checked as (update transfer_item set outcome = {each_outcome} where transfer_id in (select id from ended))
     {change}
     """
 }
@@ -195,15 +196,38 @@ test "the database lets only the receiving technician accept, and only if everyt
     _ = created(offer_tablets(admin(), [a, b], maple.id))
     move: Sql = "update tablet set school_id = {maple.id}, cart_id = {to}"
     for other in [access.first_admin_id, lincoln.technician_id, maple.teacher_id] {
-      expect outcome(accepting(other, move)).contains("receiver_accepts_it_all")
+      expect outcome(accepting(other, move)).contains("receiver_accepts_all_that_arrives")
     }
 
     tom = maple.technician_id
-    expect outcome(accepting(tom, "{move} where id = {a}")).contains("receiver_accepts_it_all")
+    expect outcome(accepting(tom, "{move} where id = {a}"))
+      .contains("receiver_accepts_all_that_arrives")
     expect outcome(accepting(tom, move)) == "saved"
 
     _ = created(offer_cart(admin(), from, maple.id))
-    expect outcome(accepting(tom, "select 1")).contains("receiver_accepts_it_all")
+    expect outcome(accepting(tom, "select 1")).contains("receiver_accepts_all_that_arrives")
+  })
+}
+
+test "the database gives each accepted tablet a true outcome for good, and leaves a missing one behind" {
+  with_server(() => {
+    (lincoln, maple) = (add_site("LIN"), add_site("MAP"))
+    tablet = add_tablet(add_cart(lincoln.classroom, 1), "A")
+    _ = created(offer_tablets(admin(), [tablet], maple.id))
+    (tom, rule) = (maple.technician_id, "receiver_accepts_all_that_arrives")
+    move: Sql = "update tablet set school_id = {maple.id}, cart_id = {add_cart(maple.classroom, 1)}"
+    lose: Sql =
+      "update tablet set condition = 'missing', cart_id = null, slot = null, transfer_id = null"
+
+    expect outcome("update transfer_item set outcome = 'arrived'").contains("set_once_accepted")
+    expect outcome(accepting(tom, move, none)).contains(rule)
+    for wrong in ["damaged", "missing"] {
+      expect outcome(accepting(tom, move, wrong)).contains(rule)
+    }
+
+    expect outcome(accepting(tom, lose, "arrived")).contains(rule)
+    expect outcome(accepting(tom, lose, "missing")) == "saved"
+    expect outcome("update transfer_item set outcome = 'arrived'").contains("set_once_accepted")
   })
 }
 

@@ -5,3 +5,8 @@ import sql { Row }
 pub type Condition = working | damaged | missing
 pub Condition is Json
 pub Condition is Row
+
+// What became of a tablet in a transfer that was accepted.
+pub type Outcome = arrived | damaged | missing
+pub Outcome is Json
+pub Outcome is Row

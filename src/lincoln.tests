@@ -68,3 +68,14 @@ pub fn readiness(room: Int) -> List<Text> {
     line
   })
 }
+
+// Returns the outcome of each of a transfer's tablets, as in "damaged arrived".
+pub fn outcomes(client: TestClient, transfer: Int) -> Text {
+  shown = client.get("/transfers/{transfer}")
+  List
+    .filled_by(
+      shown.int_at("tablets.size"),
+      i => shown.json_at("tablets.{i}.outcome").replace(`"`, ""),
+    )
+    .join(" ")
+}

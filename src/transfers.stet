@@ -9,6 +9,7 @@ import server/verbs { Verbs }
 import ./access { Manager, Pending, Status, Technician, Transfer }
 import ./api { Added, Paging }
 import ./carts
+import ./inspection { Outcome }
 import ./placement
 import ./schools
 import ./tablets { Tablet }
@@ -29,7 +30,9 @@ fn list_transfers(manager: Manager, edit tx: Tx, filter: Filter, paging: Paging)
   tx.page<Transfer>(rows, "id", paging.page())
 }
 
-data Item is Json, Row { id: Int, serial: Text }
+data Item is Row { id: Int, serial: Text, outcome: Outcome? }
+Item is Json { writes_null = true }
+
 data Details is Json { transfer: Transfer, tablets: List<Item> }
 
 fn show_transfer(manager: Manager, edit tx: Tx, id: Int) -> Details {

@@ -20,7 +20,8 @@ test "an offer shows the two schools its serial numbers, and moves nothing" {
     expect offer_cart(lincoln.technician, cart, 99).status() == 404
 
     id = created(offer_cart(lincoln.technician, cart, maple.id))
-    expect maple.technician.get("/transfers/{id}").json_at("tablets") == `[{"id":1,"serial":"A"}]`
+    expect maple.technician.get("/transfers/{id}").json_at("tablets")
+      == `[{"id":1,"serial":"A","outcome":null}]`
     expect maple.technician.get("/transfers?status=pending").int_at("items.size") == 1
     expect maple.technician.get("/tablets/{tablet}").status() == 404
     expect lincoln.teacher.get("/tablets/{tablet}").int_at("transfer_id") == id

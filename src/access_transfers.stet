@@ -139,6 +139,27 @@ pub fn incoming_holdings(offer: Incoming) -> sql.Rows<Holding> {
   holdings_of(offer.tablets().read_only())
 }
 
+pub fn incoming_seats(offer: Incoming) -> Editable<Seats> {
+  Seats.rows().restrict_to("tablet_id in (select id from {offer.tablets()})")
+}
+
+pub fn end_assignments(offer: Incoming, tablet_ids: [Int]) -> sql.Statement {
+  """
+    update {Assignments.rows()} set ended_at = now()
+    where ended_at is null
+      and tablet_id in (select tablet.id from {offer.tablets()} where tablet.id = any({tablet_ids}))
+    """
+}
+
+// These stay at the sending school. They're no longer on offer, so the other statements skip them.
+pub fn leave_missing(offer: Incoming, tablet_ids: [Int]) -> sql.Statement {
+  """
+    update {offer.tablets()}
+    set condition = 'missing', cart_id = null, slot = null, transfer_id = null
+    where id = any({tablet_ids})
+    """
+}
+
 pub fn seal_assignments(offer: Incoming) -> sql.Statement {
   """
     update {Assignments.rows()} set ended_at = coalesce(ended_at, now()), is_sealed = true
@@ -159,11 +180,18 @@ pub fn move_cart(offer: Incoming, classroom_id: Int) -> sql.Statement {
     """
 }
 
-pub fn move_tablet(offer: Incoming, id: Int, cart_id: Int, slot: Slot, name: Str) -> sql.Statement {
+pub fn move_tablet(
+  offer: Incoming,
+  id: Int,
+  cart_id: Int,
+  slot: Slot,
+  name: Str,
+  condition: Condition,
+) -> sql.Statement {
   """
     update {offer.tablets()}
     set school_id = {offer.pending.transfer.to_school_id}, cart_id = {cart_id}, slot = {slot},
-      name = {name}
+      name = {name}, condition = {condition}
     where id = {id}
     """
 }

@@ -9,7 +9,7 @@ import server/verbs { Verbs }
 import ./access { Holding, Incoming, IncomingTablet, Manager, Tablets, Technician }
 import ./carts
 import ./classrooms { Classroom }
-import ./inspection { Condition }
+import ./inspection { Condition, Report }
 import ./licensing { Plan }
 import ./placement { Slot }
 import ./provisioning { Candidate, TabletPlan }
@@ -22,14 +22,42 @@ pub fn add_routes(edit router: http.Router<Text>) {
 }
 
 // A whole cart is accepted into a classroom, and loose tablets into a cart.
-data Destination is Json { classroom_id: Int? = none, cart_id: Int? = none }
-data DestinationQuery is http.Query { classroom_id: Int? = none, cart_id: Int? = none }
+data CheckIn is Json {
+  classroom_id: Int? = none,
+  cart_id: Int? = none,
+  damaged_ids: List<Int> = [],
+  missing_ids: List<Int> = [],
+}
+
+data CheckInQuery is http.Query {
+  classroom_id: Int? = none,
+  cart_id: Int? = none,
+  damaged_ids: IdList? = none,
+  missing_ids: IdList? = none,
+}
+
+data IdList { ids: List<Int> }
+
+IdList is Shown {
+  fn text(self) -> Text { @ids.map(id => "{id}").join(",") }
+}
+
+IdList is FromText {
+  misfit = "must be ids with commas between them"
+
+  fn read(text: Str) -> IdList? {
+    var ids = List<Int>()
+    for id in text.split(',') { ids.push(try id.to_int()) }
+    IdList { ids }
+  }
+}
 
 data Arrival is Json {
   classroom_id: Int,
   cart_id: Int,
   keeps_local_settings: Bool,
   tablets: List<TabletArrival>,
+  missing_ids: List<Int>,
 }
 
 data TabletArrival is Json {
@@ -42,15 +70,19 @@ data TabletArrival is Json {
   kept_student_ids: List<Int>,
 }
 
-fn preview(technician: Technician, edit tx: Tx, id: Int, to: DestinationQuery) -> Arrival {
+fn preview(technician: Technician, edit tx: Tx, id: Int, to: CheckInQuery) -> Arrival {
   incoming = access.incoming(technician, edit tx, id)
-  work_out(technician.manager, edit tx, incoming, Destination {
+  check_in = CheckIn {
     classroom_id: to.classroom_id,
     cart_id: to.cart_id,
-  })
+    damaged_ids: to.damaged_ids?.ids else [],
+    missing_ids: to.missing_ids?.ids else [],
+  }
+
+  work_out(technician.manager, edit tx, incoming, check_in).arrival
 }
 
-fn accept(technician: Technician, edit tx: Tx, id: Int, to: Destination) -> Arrival {
+fn accept(technician: Technician, edit tx: Tx, id: Int, to: CheckIn) -> Arrival {
   // What's saved is what was planned.
   claim before provisioning.save(_, _, saved) {
     last provisioning.plan returned planned and saved == planned
@@ -58,8 +90,12 @@ fn accept(technician: Technician, edit tx: Tx, id: Int, to: Destination) -> Arri
 
   claim if succeeds { provisioning.save returned _ }
 
+  // A tablet that didn't arrive is never moved.
+  claim before access.move_tablet(_, moved, _, _, _, _) { not to.missing_ids.has(moved) }
+
   incoming = access.incoming(technician, edit tx, id)
-  arrival = work_out(technician.manager, edit tx, incoming, to)
+  Decision { arrival, plans } = work_out(technician.manager, edit tx, incoming, to)
+  provisioning.save(access.incoming_seats(incoming), edit tx, plans)
   carry_out(technician.manager, edit tx, incoming, arrival)
   tx.execute(access.record_outcomes(incoming))
   transfers.close(edit tx, incoming.pending, :accepted)
@@ -68,23 +104,25 @@ fn accept(technician: Technician, edit tx: Tx, id: Int, to: Destination) -> Arri
 
 // ## Working it out
 
-// Where the tablets go, with a slot for each in their order.
+fn arrives(tablet: IncomingTablet) -> Bool { tablet.condition is not :missing }
+
+// Where the tablets go, with a slot for each that arrives, in their order.
 data Places { classroom: Classroom, cart_id: Int, slots: List<Slot> }
 
 fn find_places(
   manager: Manager,
   edit tx: Tx,
   incoming: Incoming,
-  arriving: [IncomingTablet],
-  to: Destination,
+  checked: [IncomingTablet],
+  to: CheckIn,
 ) -> Places {
   match (incoming.pending.transfer.cart_id, to.classroom_id, to.cart_id) {
     (some(cart_id), some(classroom_id), none) => Places {
       classroom: classrooms.find(manager.user, edit tx, classroom_id),
       cart_id,
-      slots: arriving.map(tablet => tablet.slot),
+      slots: checked.filter(arrives).map(tablet => tablet.slot),
     }
-    (none, none, some(cart_id)) => places_in_cart(manager, edit tx, arriving, cart_id)
+    (none, none, some(cart_id)) => places_in_cart(manager, edit tx, checked, cart_id)
     (some(_), _, _) => fail error.bad_request("This is a whole cart, so send just a classroom_id.")
     (none, _, _) => fail error.bad_request("These are loose tablets, so send just a cart_id.")
   }
@@ -93,65 +131,93 @@ fn find_places(
 fn places_in_cart(
   manager: Manager,
   edit tx: Tx,
-  arriving: [IncomingTablet],
+  checked: [IncomingTablet],
   cart_id: Int,
 ) -> Places {
   cart = carts.find(manager.user, edit tx, cart_id)
-  if arriving.first_where(tablet => tablet.cart_id == cart_id) is some(tablet) {
+  if checked.first_where(tablet => tablet.cart_id == cart_id) is some(tablet) {
     fail error.conflict("Tablet {tablet.id} is in that cart already.", code: "already_there")
   }
 
   free = carts.free_slots(manager, edit tx, cart)
-  if free.size < arriving.size {
-    fail error.conflict("The cart has room for {free.size} of {arriving.size}.", code: "no_room")
+  needed = checked.count(arrives)
+  if free.size < needed {
+    fail error.conflict("The cart has room for {free.size} of {needed}.", code: "no_room")
   }
 
   classroom = classrooms.find(manager.user, edit tx, cart.classroom_id)
-  Places { classroom, cart_id, slots: free[..arriving.size] }
+  Places { classroom, cart_id, slots: free[..needed] }
 }
 
 data Use is Row { tablet_id: Int, student_id: Int }
 
-fn work_out(manager: Manager, edit tx: Tx, incoming: Incoming, to: Destination) -> Arrival {
-  arriving = tx.all<IncomingTablet>(
+// `plans` is for the missing tablets too, whose licenses the reply leaves out.
+data Decision { arrival: Arrival, plans: List<TabletPlan> }
+
+fn work_out(manager: Manager, edit tx: Tx, incoming: Incoming, to: CheckIn) -> Decision {
+  offered = tx.all<IncomingTablet>(
     "select * from {access.incoming_tablets(incoming)} order by cart_id, slot"
   )
-  Places { classroom, cart_id, slots } = find_places(manager, edit tx, incoming, arriving, to)
+  checked = inspect(offered, Report { damaged_ids: to.damaged_ids, missing_ids: to.missing_ids })
+  arriving = checked.filter(arrives)
+  missing = checked.filter(tablet => not arrives(tablet))
+  Places { classroom, cart_id, slots } = find_places(manager, edit tx, incoming, checked, to)
   school = schools.find(edit tx, classroom.school_id)
 
-  ids = arriving.map(tablet => tablet.id)
   holdings = tx.all<Holding>("select * from {access.incoming_holdings(incoming)} order by app_id")
-  candidates =
-    arriving.map(tablet => Candidate { id: tablet.id, is_working: tablet.condition is :working })
-  plans = provisioning.plan(manager, edit tx, candidates, holdings, classroom)
+  candidates = (arriving + missing).map(tablet => Candidate {
+    id: tablet.id,
+    is_working: tablet.condition is :working,
+  })
 
-  // A student keeps a tablet that comes to their own classroom. These are the rows that the
+  plans = provisioning.plan(manager, edit tx, candidates, holdings, classroom)
+  working_ids = candidates.filter(each => each.is_working).map(each => each.id)
+
+  // A student keeps a working tablet that comes to their own classroom. These are the rows that the
   // technician could see anyway, so there are none if the tablets come from another school.
   kept = tx.all<Use>("""
     select tablet_id, student_id
     from {access.open_assignments(manager.user)} join {access.students(manager.user)} on student.id = student_id
-    where tablet_id = any({ids}) and student.classroom_id = {classroom.id} order by student_id
+    where tablet_id = any({working_ids}) and student.classroom_id = {classroom.id} order by student_id
     """)
 
-  Arrival {
+  arrival = Arrival {
     classroom_id: classroom.id,
     cart_id,
     keeps_local_settings: not incoming.changes_school(),
     tablets: List.filled_by(arriving.size, i => TabletArrival {
-      id: Id<Tablets>(ids[i]),
+      id: Id<Tablets>(arriving[i].id),
       serial: arriving[i].serial,
       name: placement.tablet_name(school.code, classroom.code, cart_id, slots[i]),
       slot: slots[i],
       condition: arriving[i].condition,
       licenses: plans[i].licenses,
-      kept_student_ids: kept.filter(use => use.tablet_id == ids[i]).map(use => use.student_id),
+      kept_student_ids: kept
+        .filter(use => use.tablet_id == arriving[i].id)
+        .map(use => use.student_id),
     }),
+    missing_ids: missing.map(tablet => tablet.id).sorted(),
   }
+
+  Decision { arrival, plans }
+}
+
+// Returns the same tablets, each in the condition that it was found in.
+fn inspect(offered: [IncomingTablet], report: Report) -> List<IncomingTablet> {
+  report.check(offered.map(tablet => tablet.id))
+  offered.map(tablet => IncomingTablet {
+    ..tablet,
+    condition: report.condition_of(tablet.id, tablet.condition),
+  })
 }
 
 // ## Doing it
 
 fn carry_out(manager: Manager, edit tx: Tx, incoming: Incoming, arrival: Arrival) {
+  damaged_ids =
+    arrival.tablets.filter(tablet => tablet.condition is :damaged).map(tablet => tablet.id.value)
+  tx.execute(access.end_assignments(incoming, damaged_ids + arrival.missing_ids))
+  tx.execute(access.leave_missing(incoming, arrival.missing_ids))
   if incoming.changes_school() {
     tx.execute(access.seal_assignments(incoming))
     tx.execute(access.clear_local_settings(incoming))
@@ -160,7 +226,9 @@ fn carry_out(manager: Manager, edit tx: Tx, incoming: Incoming, arrival: Arrival
   tx.execute(access.move_cart(incoming, arrival.classroom_id))
   for tablet in arrival.tablets {
     tx.must_change(
-      access.move_tablet(incoming, tablet.id.value, arrival.cart_id, tablet.slot, tablet.name)
+      access.move_tablet(
+        incoming, tablet.id.value, arrival.cart_id, tablet.slot, tablet.name, tablet.condition,
+      )
     )
   }
 
@@ -172,11 +240,4 @@ fn carry_out(manager: Manager, edit tx: Tx, incoming: Incoming, arrival: Arrival
         select student.id from {access.students(manager.user)}
         where student.classroom_id = {arrival.classroom_id})
     """)
-
-  plans = arrival.tablets.map(tablet => TabletPlan {
-    tablet_id: tablet.id.value,
-    licenses: tablet.licenses,
-  })
-
-  provisioning.save(manager, edit tx, plans)
 }

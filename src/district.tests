@@ -194,3 +194,22 @@ pub fn accept_cart(client: TestClient, transfer: Int, classroom: Int) -> Reply {
 pub fn accept_tablets(client: TestClient, transfer: Int, cart: Int) -> Reply {
   client.post("/transfers/{transfer}/accept", with_id("cart_id", cart))
 }
+
+// Previews and then accepts, with `field` naming the place, and expects the same reply to both.
+pub fn check_in(
+  client: TestClient,
+  transfer: Int,
+  field: Str,
+  place: Int,
+  damaged: [Int] = [],
+  missing: [Int] = [],
+) -> Reply {
+  lists = "damaged_ids={with_commas(damaged)}&missing_ids={with_commas(missing)}"
+  previewed = client.get("/transfers/{transfer}/preview?{field}={place}&{lists}")
+  body = json.object().put(field, place).put("damaged_ids", damaged).put("missing_ids", missing)
+  reply = client.post("/transfers/{transfer}/accept", body.finish())
+  expect reply.status() == previewed.status() and reply.body == previewed.body
+  reply
+}
+
+fn with_commas(ids: [Int]) -> Text { ids.map(id => "{id}").join(",") }

@@ -1,4 +1,5 @@
-// What condition a tablet is in.
+// What condition a tablet is in, and what the receiver of a transfer finds on checking it in.
+import error
 import json { Json }
 import sql { Row }
 
@@ -10,3 +11,25 @@ pub Condition is Row
 pub type Outcome = arrived | damaged | missing
 pub Outcome is Json
 pub Outcome is Row
+
+pub data Report { damaged_ids: List<Int>, missing_ids: List<Int> }
+
+// `ids` are those of the transfer's tablets.
+pub fn Report.check(self, ids: [Int]) {
+  claim succeeds
+    == (@damaged_ids.all(id => ids.has(id) and not @missing_ids.has(id))
+      and @missing_ids.all(id => ids.has(id)))
+
+  if (@damaged_ids + @missing_ids).first_where(id => not ids.has(id)) is some(id) {
+    fail error.bad_request("Tablet {id} isn't in this transfer.")
+  }
+
+  if ids.first_where(id => @damaged_ids.has(id) and @missing_ids.has(id)) is some(id) {
+    fail error.bad_request("Tablet {id} is listed as both damaged and missing.")
+  }
+}
+
+// Returns a tablet's condition once it's checked in. Leaving one off the lists doesn't repair it.
+pub fn Report.condition_of(self, id: Int, before: Condition) -> Condition {
+  if @missing_ids.has(id) { :missing } else if @damaged_ids.has(id) { :damaged } else { before }
+}

@@ -3,7 +3,7 @@ import json { Json }
 import server/db { Tx }
 import server/http
 import server/verbs { Verbs }
-import ./access { Holding, LicenseRow, Manager }
+import ./access { Editable, Holding, LicenseRow, Manager, Seats }
 import ./carts
 import ./classrooms { Classroom }
 import ./licenses { Seat }
@@ -98,10 +98,9 @@ fn seat_changes(plans: [TabletPlan]) -> SeatChanges {
   SeatChanges { released, assigned }
 }
 
-// The tablets have to be in the manager's reach by now.
-pub fn save(manager: Manager, edit tx: Tx, plans: [TabletPlan]) {
+// `seats` has to reach each of the tablets.
+pub fn save(seats: Editable<Seats>, edit tx: Tx, plans: [TabletPlan]) {
   SeatChanges { released, assigned } = seat_changes(plans)
-  seats = access.managed_seats(manager)
   tx.execute("""
     delete from {seats} where (tablet_id, app_id) in (select * from unnest(
       {released.map(each => each.tablet_id)}::bigint[], {released.map(each => each.app_id)}::bigint[]))
@@ -124,7 +123,7 @@ pub fn fill_gaps(manager: Manager, edit tx: Tx, ids: [Int], classroom_id: Int) -
   )
   working = ids.map(id => Candidate { id, is_working: true })
   plans = plan(manager, edit tx, working, holdings, classroom)
-  save(manager, edit tx, plans)
+  save(access.managed_seats(manager), edit tx, plans)
   plans
 }
 

@@ -4,8 +4,8 @@ import keys
 import server/scenarios { Reply, TestClient }
 import ./district {
   Buyer, Site, add_app, add_cart, add_classroom, add_site, add_student, add_tablet, admin, buy,
-  created, held, ids_at, offer_cart, offer_tablets, purchase, refusal, configure, effective,
-  test_keys, users_of, with_id, with_server,
+  check_in, created, held, ids_at, mark, offer_cart, offer_tablets, purchase, refusal, configure,
+  effective, test_keys, users_of, with_id, with_server,
 }
 
 with scenarios, Keys, keys.KeyChecks = test_keys()
@@ -47,10 +47,17 @@ data Room { apps: Set<Int>, keys: Set<Int> = Set(), needs_student: Bool = false 
 // A layer of settings, and whose it is.
 pub type Layer = district | school(School) | classroom(Id) | local(Which) | device(Which)
 
+pub type State = working | damaged | missing
+
+// All that's left of a missing tablet's place. Its cart and slot are 0.
+data LastSeen { school: School, name: Text }
+
 data Tablet {
   id: Int,
   cart: Int,
   slot: Int,
+  state: State = :working,
+  last_seen: LastSeen? = none,
   seats: Map<Int, Int> = Map(),  // Its license for each app
   uses: List<Use> = [],          // Those since it came to its school
   sealed: List<Use> = [],
@@ -66,15 +73,25 @@ data Model {
   licenses: Map<Int, License> = Map(),
   tablets: List<Tablet> = [],
   offers: List<Offer> = [],
-  acceptances: Int = 0,
-  keys_in: Map<Layer, Set<Int>> = Map(),  // Each setting's value is the path of its layer.
+  outcomes: Map<Int, Map<Int, Text>> = Map(),  // By accepted transfer, and then by tablet's id
+  keys_in: Map<Layer, Set<Int>> = Map(),       // Each setting's value is the path of its layer.
 }
 
 fn Model.technician(self, school: Int) -> TestClient { @sites[school - 1].technician }
 fn Model.room(self, tablet: Which) -> Id { @room_of_cart[@tablets[tablet].cart] }
-fn Model.school(self, tablet: Which) -> School { school_of(@room(tablet)) }
+fn Model.is_working(self, tablet: Which) -> Bool { @tablets[tablet].state is :working }
+fn Model.is_missing(self, tablet: Which) -> Bool { @tablets[tablet].state is :missing }
 fn Model.keeper(self, tablet: Which) -> TestClient { @technician(@school(tablet)) }
 fn Model.path(self, tablet: Which) -> Text { "/tablets/{@tablets[tablet].id}" }
+
+fn Model.school(self, tablet: Which) -> School {
+  @tablets[tablet].last_seen?.school else school_of(@room(tablet))
+}
+
+fn Model.name(self, tablet: Which) -> Text {
+  Tablet { cart, slot, last_seen, .. } = @tablets[tablet]
+  if last_seen is some(seen) { seen.name } else { "{name_of(@room(tablet))}-C{cart}-0{slot}" }
+}
 
 fn Model.in_order(self, tablets: [Int]) -> List<Int> {
   tablets.sorted_by(i => (@tablets[i].cart, @tablets[i].slot))
@@ -109,14 +126,19 @@ fn Model.held(self, tablet: Which) -> List<Int> {
 
 // ## Steps
 
+// The technician and the teacher are those of the tablet's school.
+pub type Marker = admin | technician | teacher
+
 pub type Step =
   | offer_cart(cart: Id, to: School)
   | offer_tablets(tablets: Several, to: School)
   | accept(offer: Which, place: Id)
+  | check_in(offer: Which, place: Id, damaged: Several, missing: Several)
   | call_off(offer: Which, by_sender: Bool)
   | move_cart(cart: Id, room: Id)
   | move_tablets(tablets: Several, cart: Id)
   | replace(tablet: Which, cart: Id)
+  | mark(tablet: Which, state: State, cart: Id?, by: Marker)
   | fill(cart: Id)
   | trim(cart: Id)
   | purchase(app: Id, owner: Id, seats: Which)
@@ -135,6 +157,8 @@ fn Model.take_step(edit self, step: Step) {
     :offer_cart(cart, to) => _ = @offer_cart(cart, to)
     :offer_tablets(tablets, to) => _ = @offer_tablets(tablets, to)
     :accept(offer, place) => @accept(offer % @offers.size, place)
+    :check_in(offer, place, damaged, missing) =>
+      @accept(offer % @offers.size, place, damaged, missing)
     :call_off(offer, by_sender) => @call_off(offer % @offers.size, by_sender)
     :move_cart(cart, room) => if @offer_cart(cart, school_of(room)) {
       @accept(@offers.size - 1, room)
@@ -143,6 +167,7 @@ fn Model.take_step(edit self, step: Step) {
       @accept(@offers.size - 1, cart)
     }
     :replace(tablet, cart) => @replace(tablet, cart)
+    :mark(tablet, state, cart, by) => @mark(tablet, state, cart, by)
     :fill(cart) => @fill(cart)
     :trim(cart) => @trim(cart)
     :purchase(app, owner, seats) => @purchase(shared_license(app, owner), seats)
@@ -186,6 +211,7 @@ fn Model.offer_tablets(edit self, chosen: Several, to: Int) -> Bool {
   is_offered = succeeds_unless(reply, [
     (tablets.is_empty(), "400"),
     (tablets.any(i => @school(i) != from), "404"),
+    (tablets.any(i => @is_missing(i)), "409 missing"),
     (tablets.any(i => @is_offered(i)), "409 in_transfer"),
   ])
   if is_offered {
@@ -201,43 +227,70 @@ fn Model.call_off(edit self, at: Int, by_sender: Bool) {
   expect @technician(school).post("/transfers/{offer.id}/{verb}", "").status() == 204
 }
 
-// `place` is a room for a whole cart, and a cart for loose tablets.
-fn Model.accept(edit self, at: Int, place: Int) {
+// `place` is a room for a whole cart, and a cart for loose tablets. The lists count round the
+// offer's own tablets, so they name others only if it has none.
+fn Model.accept(
+  edit self,
+  at: Int,
+  place: Int,
+  nth_damaged: Several = [],
+  nth_missing: Several = [],
+) {
   offer = copy @offers[at]
-  (tom, tablets) = (@technician(offer.to), @in_order(offer.tablets))
+  tablets = @in_order(offer.tablets)
+  (damaged, missing) = (pick(tablets, nth_damaged), pick(tablets, nth_missing))
+  arriving = tablets.filter(i => not missing.has(i))
   field = if offer.cart is none { "cart_id" } else { "classroom_id" }
-  previewed = tom.get("/transfers/{offer.id}/preview?{field}={place}")
-  reply = tom.post("/transfers/{offer.id}/accept", with_id(field, place))
-  expect reply.body == previewed.body
-
-  if offer.cart is some(cart) {
-    if not succeeds_unless(reply, [(school_of(place) != offer.to, "404")]) { return }
-    @room_of_cart[cart] = place
-  } else {
-    slots = @empty_slots(place)
-    is_accepted = succeeds_unless(reply, [
+  reply =
+    check_in(@technician(offer.to), offer.id, field, place, @ids_of(damaged), @ids_of(missing))
+  is_bad = (damaged + missing).any(i => not tablets.has(i)) or damaged.any(i => missing.has(i))
+  slots = @empty_slots(place)
+  is_accepted = if offer.cart is none {
+    succeeds_unless(reply, [
+      (is_bad, "400"),
       (school_of(@room_of_cart[place]) != offer.to, "404"),
       (tablets.any(i => @tablets[i].cart == place), "409 already_there"),
       (@is_cart_offered(place), "409 in_transfer"),
-      (slots.size < tablets.size, "409 no_room"),
+      (slots.size < arriving.size, "409 no_room"),
     ])
-    if not is_accepted { return }
-    for n, i in tablets {
+  } else {
+    succeeds_unless(reply, [(is_bad, "400"), (school_of(place) != offer.to, "404")])
+  }
+
+  if not is_accepted { return }
+  before = arriving.map(i => @held(i))
+  for i in damaged { @stop_working(i, :damaged) }
+  for i in missing { @stop_working(i, :missing) }
+  if offer.cart is some(cart) {
+    @room_of_cart[cart] = place
+  } else {
+    for n, i in arriving {
       @tablets[i].cart = place
       @tablets[i].slot = slots[n]
     }
   }
 
   _ = @offers.remove(at)
-  @acceptances += 1
+  @outcomes[offer.id] = Map.of(tablets, i => (@tablets[i].id, outcome_of(@tablets[i].state)))
   expect reply.json_at("keeps_local_settings") == "{offer.from == offer.to}"
-  expect reply.int_at("tablets.size") == tablets.size
-  for n, i in tablets { @arrive(i, offer, reply, "tablets.{n}") }
+  expect reply.json_at("missing_ids") == json.encode(Set.of(@ids_of(missing)).keys().sorted())
+  expect reply.int_at("tablets.size") == arriving.size
+  for n, i in arriving { @arrive(i, before[n], offer, reply, "tablets.{n}") }
 }
 
-// Settles a tablet in its new place, and expects the reply to say the same at `path`.
-fn Model.arrive(edit self, tablet: Which, offer: Offer, reply: Reply, path: Str) {
-  before = @held(tablet)
+fn pick(tablets: [Int], nth: Several) -> List<Int> {
+  nth.map(n => if tablets.is_empty() { Int(n) } else { tablets[n % tablets.size] })
+}
+
+fn Model.ids_of(self, tablets: [Int]) -> List<Int> { tablets.map(i => @tablets[i].id) }
+
+fn outcome_of(state: State) -> Text {
+  if state is :working { "arrived" } else { "{state}" }
+}
+
+// Settles a tablet that held `before` in its new place, and expects the reply to say the same at
+// `path`.
+fn Model.arrive(edit self, tablet: Which, before: [Int], offer: Offer, reply: Reply, path: Str) {
   if offer.from != offer.to {
     ended = @tablets[tablet].uses.map(use => Use { ..use, is_over: true })
     @tablets[tablet].sealed.append(ended)
@@ -256,6 +309,7 @@ fn Model.arrive(edit self, tablet: Which, offer: Offer, reply: Reply, path: Str)
 
   students = @tablets[tablet].uses.filter(use => not use.is_over).map(use => use.student)
   expect reply.int_at("{path}.id") == @tablets[tablet].id
+  expect reply.text_at("{path}.condition") == "{@tablets[tablet].state}"
   expect reply.json_at("{path}.kept_student_ids") == json.encode(students.sorted())
   expect ids_at(reply, "{path}.licenses.kept") == kept
   expect ids_at(reply, "{path}.licenses.released") == before.filter(id => not kept.has(id))
@@ -283,12 +337,65 @@ fn Model.replace(edit self, tablet: Which, cart: Int) {
   expect admin().delete(@path(tablet)).status() == 204
   @licenses.retain((_, license) => license.buyer != :device(@tablets[tablet].id))
   @keys_in.retain((layer, _) => layer != :local(tablet) and layer != :device(tablet))
+  for _, edit lines in @outcomes { _ = lines.swap_remove(@tablets[tablet].id) }
   @tablets[tablet] = Tablet { id: created(reply), cart, slot: slots[0] }
+}
+
+// ## Conditions
+
+fn Model.stop_working(edit self, tablet: Which, state: State) {
+  for app in ids.filter(app => not @owns(tablet, app)) {
+    _ = @tablets[tablet].seats.swap_remove(app)
+  }
+
+  for edit use in @tablets[tablet].uses { use.is_over = true }
+  if state is :missing {
+    @tablets[tablet].last_seen = LastSeen { school: @school(tablet), name: @name(tablet) }
+    @tablets[tablet].cart = 0
+    @tablets[tablet].slot = 0
+  }
+
+  @tablets[tablet].state = state
+}
+
+fn Model.mark(edit self, tablet: Which, state: State, cart: Id?, by: Marker) {
+  site = copy @sites[@school(tablet) - 1]
+  client = match by {
+    :admin => admin()
+    :technician => site.technician
+    :teacher => site.teacher
+  }
+
+  reply = mark(client, @tablets[tablet].id, "{state}", cart)
+  is_allowed = succeeds_unless(reply, [
+    (by is :teacher and (@is_missing(tablet) or @room(tablet) != site.classroom), "404"),
+    (by is :teacher and state is not :damaged, "403"),
+    ((@is_missing(tablet) and state is not :missing) != (cart is not none), "400"),
+    (state is :missing and @is_offered(tablet), "409 in_transfer"),
+    (
+      cart is some(id) and school_of(@room_of_cart[id]) != site.id,
+      if by is :admin { "409 other_school" } else { "404" },
+    ),
+    (cart is some(id) and @is_cart_offered(id), "409 in_transfer"),
+    (cart is some(id) and @empty_slots(id).is_empty(), "409 no_room"),
+  ])
+  if not is_allowed or state == @tablets[tablet].state { return }
+
+  if cart is some(id) {
+    @tablets[tablet].slot = @empty_slots(id)[0]
+    @tablets[tablet].cart = id
+    @tablets[tablet].last_seen = none
+  }
+
+  if state is not :working { return @stop_working(tablet, state) }
+  @tablets[tablet].state = :working
+  @license(tablet)
 }
 
 // ## Licenses
 
 fn Model.license(edit self, tablet: Which) {
+  if not @is_working(tablet) { return }
   for app in @missing_apps(tablet) {
     choices = [shared_license(app, @school(tablet)), shared_license(app, the_district)]
     if choices.first_where(id => @has_free_seat(id)) is some(id) {
@@ -298,8 +405,11 @@ fn Model.license(edit self, tablet: Which) {
 }
 
 fn Model.fill(edit self, cart: Int) {
-  expect admin().post("/carts/{cart}/assign-licenses", "").status() == 200
+  reply = admin().post("/carts/{cart}/assign-licenses", "")
   for tablet in @in_cart(cart) { @license(tablet) }
+  expect reply.status() == 200
+  expect reply.int_at("still_missing")
+    == @in_cart(cart).filter(i => @is_working(i)).sum(i => @missing_apps(i).size)
 }
 
 fn Model.trim(edit self, cart: Int) {
@@ -336,6 +446,7 @@ fn Model.buy_for_device(edit self, tablet: Which, app: Int) {
 fn Model.give(edit self, tablet: Which, app: Int, owner: Int) {
   (license, current) = (shared_license(app, owner), @tablets[tablet].seats.get(app))
   is_given = succeeds_unless(admin().put("{@path(tablet)}/licenses/{license}", ""), [
+    (not @is_working(tablet), "409 not_working"),
     (owner != the_district and owner != @school(tablet), "409 other_school"),
     (current is not none and current != license, "409 already_licensed"),
     (current is none and not @has_free_seat(license), "409 no_seats"),
@@ -360,7 +471,10 @@ fn Model.take_back(edit self, tablet: Which, app: Int) {
 fn Model.lend(edit self, tablet: Which, student: Int) {
   reply = admin().put("{@path(tablet)}/students/{student}", "")
   is_elsewhere = school_of(@room_of_student[student]) != @school(tablet)
-  if succeeds_unless(reply, [(is_elsewhere, "409 other_school")]) {
+  if succeeds_unless(reply, [
+    (not @is_working(tablet), "409 not_working"),
+    (is_elsewhere, "409 other_school"),
+  ]) {
     _ = @tablets[tablet].uses.push_unique(Use { student })
   }
 }
@@ -405,13 +519,9 @@ fn Model.configure(edit self, layer: Layer, chosen: Ids) {
 }
 
 fn Model.setting(self, tablet: Which, key: Int) -> Text? {
-  closest_first: List<Layer> = [
-    :device(tablet),
-    :local(tablet),
-    :classroom(@room(tablet)),
-    :school(@school(tablet)),
-    :district,
-  ]
+  var closest_first: List<Layer> = [:device(tablet), :local(tablet)]
+  if not @is_missing(tablet) { closest_first.push(:classroom(@room(tablet))) }
+  closest_first.append([:school(@school(tablet)), :district])
   layer = try closest_first.first_where(each => @keys_in.get(each) is some(set) and set.has(key))
   @layer_path(layer)
 }
@@ -445,8 +555,19 @@ fn Model.compare(self) {
 
     here = ids.filter(cart => @room_of_cart[cart] == room).flat_map(cart => @in_cart(cart))
     expect shown.int_at("items.size") == here.size
-    for n, i in here { @compare_tablet(i, shown, "items.{n}") }
+    for n, i in here { @compare_readiness(i, shown, "items.{n}") }
   }
+
+  for school in 1..=2 {
+    lost = @technician(school).get("/tablets?condition=missing")
+    here = [0, 1, 2, 3]
+      .filter(i => @is_missing(i) and @school(i) == school)
+      .sorted_by(i => @tablets[i].id)
+    expect ids_at(lost, "items") == @ids_of(here)
+    for n, i in here { expect lost.text_at("items.{n}.name") == @name(i) }
+  }
+
+  for i in 0..4 { @compare_tablet(i) }
 
   expect json.decode<List<Stock>>(admin().get("/licenses").json_at("items"))
     == @licenses.keys()
@@ -455,22 +576,39 @@ fn Model.compare(self) {
   expect ids_at(admin().get("/transfers?status=pending"), "items") == @offers.map(each => each.id)
 }
 
-fn Model.compare_tablet(self, i: Which, shown: Reply, path: Str) {
+fn Model.compare_readiness(self, i: Which, shown: Reply, path: Str) {
   tablet = @tablets[i]
   expect shown.int_at("{path}.tablet.id") == tablet.id
   expect shown.int_at("{path}.tablet.slot") == tablet.slot
-  expect shown.text_at("{path}.tablet.name") == "{name_of(@room(i))}-C{tablet.cart}-0{tablet.slot}"
+  expect shown.text_at("{path}.tablet.name") == @name(i)
+  expect shown.text_at("{path}.tablet.condition") == "{tablet.state}"
+  expect shown.json_at("{path}.lacks.repair") == "{tablet.state is :damaged}"
   expect ids_at(shown, "{path}.lacks.apps") == @missing_apps(i)
   expect shown.json_at("{path}.lacks.settings") == json.encode(@missing_keys(i))
   expect shown.json_at("{path}.lacks.student") == "{@lacks_student(i)}"
-  is_ready = @missing_apps(i).is_empty() and @missing_keys(i).is_empty() and not @lacks_student(i)
+  is_ready = @is_working(i)
+    and @missing_apps(i).is_empty()
+    and @missing_keys(i).is_empty()
+    and not @lacks_student(i)
   expect shown.json_at("{path}.is_ready") == "{is_ready}"
+}
 
+fn Model.compare_tablet(self, i: Which) {
+  tablet = @tablets[i]
   expect held(tablet.id) == @held(i)
   expect effective(@keeper(i), tablet.id)
     == ids.filter_map(key => @setting(i, key).map(value => "k{key}={value}")).join(" ")
   expect users_of(@keeper(i), tablet.id) == names(tablet.uses)
   expect users_of(admin(), tablet.id) == names(tablet.sealed + tablet.uses)
+}
+
+data Line is Json { id: Int, outcome: Text }
+
+fn Model.compare_outcomes(self) {
+  for id, lines in @outcomes {
+    shown = json.decode<List<Line>>(admin().get("/transfers/{id}").json_at("tablets"))
+    expect Map.of(shown, line => (line.id, line.outcome)) == lines
+  }
 }
 
 fn names(uses: [Use]) -> List<Text> {
@@ -521,12 +659,17 @@ pub fn play(steps: [Step], min_acceptances: Int = 0) {
   with_server(() => {
     var model = set_up()
     for step in steps {
-      if model.offers.is_empty() and step is :accept(_, _) | :call_off(_, _) { continue }
+      if model.offers.is_empty()
+          and step is :accept(_, _) | :check_in(_, _, _, _) | :call_off(_, _) {
+        continue
+      }
+
       model.take_step(step)
       model.compare()
     }
 
-    expect model.acceptances >= min_acceptances
+    model.compare_outcomes()
+    expect model.outcomes.size >= min_acceptances
   })
 }
 

@@ -82,13 +82,11 @@ fn create_transfer(manager: Manager, edit tx: Tx, new: NewTransfer) -> Created<A
   }
 
   _ = schools.find(edit tx, new.to_school_id)
-  for tablet in shipment.tablets {
-    if tablet.condition is :missing {
-      fail error.conflict("Tablet {tablet.id} is missing.", code: "missing")
-    }
-
-    tablet.check_not_leaving()
+  if shipment.tablets.first_where(tablet => tablet.condition is :missing) is some(tablet) {
+    fail error.conflict("Tablet {tablet.id} is missing.", code: "missing")
   }
+
+  for tablet in shipment.tablets { tablet.check_not_leaving() }
 
   added = row.required(tx.execute_one<Added>("""
     insert into {access.outgoing_transfers(manager)} (from_school_id, to_school_id, cart_id, offered_by)

@@ -4,7 +4,7 @@ import keys
 import random { Rng }
 import server/scenarios
 import ./district { test_keys }
-import ./model { Id, Ids, Layer, School, Several, Step, Which, play }
+import ./model { Id, Ids, Layer, Marker, School, Several, State, Step, Which, play }
 
 with scenarios, Keys, keys.KeyChecks = test_keys()
 
@@ -57,6 +57,36 @@ fn round(edit rng: Rng) -> List<Step> {
   steps
 }
 
+fn mark(edit rng: Rng) -> Step {
+  cart: Id? = if rng.chance(0.2) { id(edit rng) } else { none }
+  :mark(which(edit rng), State.all[rng.below(3)], cart, Marker.all[rng.below(3)])
+}
+
+fn at_most_one(edit rng: Rng) -> Several {
+  if rng.chance(0.5) { [which(edit rng)] } else { [] }
+}
+
+// A round in which tablets break and go missing. It ends with a search for each at both schools,
+// or else none would be left to offer.
+fn rough_round(edit rng: Rng) -> List<Step> {
+  var steps = List<Step>()
+  for step in round(edit rng) {
+    if step is :accept(offer, place) {
+      steps.push(:check_in(offer, place, at_most_one(edit rng), at_most_one(edit rng)))
+    } else {
+      steps.push(step)
+      if rng.chance(0.4) { steps.push(mark(edit rng)) }
+    }
+  }
+
+  for tablet in 0..4 {
+    state: State = if rng.chance(0.8) { :working } else { :damaged }
+    for cart in [rng.between(1, 2), 3] { steps.push(:mark(tablet, state, cart, :admin)) }
+  }
+
+  steps
+}
+
 // A walk takes about ten seconds.
 type Seed = Int where 0 <= it < 16
 
@@ -67,4 +97,11 @@ test "the server agrees with the model over a long summer" (seed: Seed) {
 
   // A walk that's refused at every turn would show nothing.
   play(steps, min_acceptances: 6)
+}
+
+test "the server agrees with the model over a summer of damaged and missing tablets" (seed: Seed) {
+  set_time_limit(10m)
+  var rng = random.new(seed), steps = List<Step>()
+  for _ in 0..10 { steps.append(rough_round(edit rng)) }
+  play(steps, min_acceptances: 4)
 }

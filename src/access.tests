@@ -5,9 +5,9 @@ import server/request_search
 import server/scenarios
 import server/two_worlds
 import ./district {
-  Buyer, Site, accept_cart, accept_tablets, configure, lend, add_app, add_cart, add_site,
-  add_student, add_tablet, admin, created, mark, offer_cart, offer_tablets, purchase, set_apps,
-  test_keys, with_distinct_ids, with_server,
+  Buyer, Site, accept_cart, check_in, configure, lend, add_app, add_cart, add_site, add_student,
+  add_tablet, admin, created, mark, offer_cart, offer_tablets, purchase, set_apps, test_keys,
+  with_distinct_ids, with_server,
 }
 
 with scenarios, Keys, keys.KeyChecks = test_keys()
@@ -16,8 +16,8 @@ test "the receiving school can't tell whether students used a tablet, how many o
   set_time_limit(20m)
   two_worlds.run(with_server, worlds => {
     (lincoln, maple) = (add_site("LIN"), add_site("MAP"))
-    (cart, spare) = (add_cart(maple.classroom, 3), add_cart(lincoln.classroom, 3))
-    returned = add_tablet(cart, "A")
+    (cart, spare) = (add_cart(maple.classroom, 3), add_cart(lincoln.classroom, 4))
+    (returned, lost) = (add_tablet(cart, "A"), add_tablet(spare, "E"))
     (arrived, swapped, offered) =
       (add_tablet(spare, "B"), add_tablet(spare, "C"), add_tablet(spare, "D"))
     (ann, bo) = (add_student(lincoln.classroom, "Ann"), add_student(lincoln.classroom, "Bo"))
@@ -31,7 +31,7 @@ test "the receiving school can't tell whether students used a tablet, how many o
       owner: admin(),
       outsiders,
       () => {
-        _ = (hand_out(arrived, [ann]), hand_out(swapped, [ann]))
+        _ = (hand_out(arrived, [ann]), hand_out(swapped, [ann]), hand_out(lost, [ann, bo]))
         hand_out(returned, [ann, bo, ann])
       },
       () => {
@@ -41,8 +41,10 @@ test "the receiving school can't tell whether students used a tablet, how many o
     )
 
     send_cart(cart, maple)
-    loose = created(offer_tablets(admin(), [arrived, swapped], maple.id))
-    expect accept_tablets(maple.technician, loose, cart).status() == 200
+    loose = created(offer_tablets(admin(), [arrived, swapped, lost], maple.id))
+    expect check_in(maple.technician, loose, "cart_id", cart, damaged: [swapped], missing: [lost])
+        .status()
+      == 200
     pending = created(offer_tablets(admin(), [offered], maple.id))
 
     // What Maple records afterward mustn't be numbered after what's hidden.
@@ -66,8 +68,11 @@ test "the receiving school can't tell whether students used a tablet, how many o
     _ = maple.technician.put("/tablets/{returned}/licenses/{local}", "")
     outgoing = created(offer_tablets(maple.technician, [returned], lincoln.id))
     _ = maple.technician.post("/transfers/{outgoing}/cancel", "")
+    preview = "/transfers/{pending}/preview?cart_id={add_cart(maple.classroom, 1)}"
     worlds.also_get([
-      "/transfers/{pending}/preview?cart_id={add_cart(maple.classroom, 1)}",
+      preview,
+      "{preview}&damaged_ids={offered}",
+      "{preview}&missing_ids={offered}",
       "/tablets/{returned}/students?limit=1",
     ])
   })
@@ -175,10 +180,12 @@ fn set_up_school(name: Str) -> Customer {
   _ = tom.put("/classrooms/{room}/needs", needs)
   for condition in ["damaged", "missing"] { _ = mark(tom, tablet, condition) }
   _ = mark(tom, tablet, "working", cart)
-  _ = mark(tom, register(tom, cart, "{name}-d"), "missing")
+  _ = mark(tom, register(tom, cart, "{name}-e"), "missing")
   _ = tom.put("/tablets/{tablet}/licenses/{license}", "")
   _ = tom.delete("/tablets/{tablet}/licenses/{license}")
   _ = tom.put("/tablets/{tablet}/licenses/{license}", "")
+  _ = tom.put("/tablets/{tablet}/students/{student}", "")
+  _ = tom.delete("/tablets/{tablet}/students/{student}")
   _ = tom.put("/tablets/{tablet}/students/{student}", "")
   for path in [
     "/schools/{site.id}/settings",
@@ -190,7 +197,9 @@ fn set_up_school(name: Str) -> Customer {
 
   _ = accept_cart(tom, created(offer_cart(tom, leaving, site.id)), room)
   _ = tom.post("/transfers/{created(offer_cart(tom, leaving, site.id))}/decline", "")
-  _ = tom.get("/transfers/{created(offer_cart(tom, leaving, site.id))}/preview?classroom_id={room}")
+  (cracked, short) = (register(tom, leaving, "{name}-d"), register(tom, leaving, "{name}-f"))
+  query = "classroom_id={room}&damaged_ids={cracked}&missing_ids={short}"
+  _ = tom.get("/transfers/{created(offer_cart(tom, leaving, site.id))}/preview?{query}")
   pending = created(offer_tablets(tom, [register(tom, cart, "{name}-b")], site.id))
   _ = tom.post("/licenses", purchase(app, :device(register(tom, spare, "{name}-c")), 1))
   _ = tom.get("/transfers/{pending}/preview?cart_id={spare}")

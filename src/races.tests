@@ -117,6 +117,28 @@ test "a transfer that's accepted and canceled at once ends one way" {
   })
 }
 
+test "a tablet that's marked damaged as it's accepted arrives damaged, or the report is refused" {
+  with_server(() => {
+    (lincoln, maple, math) = (add_site("LIN"), add_site("MAP"), add_app("Math"))
+    (cart, maples) = (add_cart(lincoln.classroom, 1), buy(math, :school(maple.id), 1))
+    set_apps(maple.classroom, [math])
+    (tablet, id) = (add_tablet(cart, "A"), created(offer_cart(admin(), cart, maple.id)))
+    delay = 1ms * each(0, 1, 3)
+    statuses = tasks.map_index(2, i => {
+      if i == 0 {
+        return accept_cart(maple.technician, id, maple.classroom).status()
+      }
+
+      scenarios.wait(delay)
+      mark(lincoln.teacher, tablet, "damaged").status()
+    })
+
+    outcome = admin().get("/transfers/{id}").text_at("tablets.0.outcome")
+    expect statuses == if outcome == "damaged" { [200, 204] } else { [200, 404] }
+    expect held(tablet) == if outcome == "damaged" { [] } else { [maples] }
+  })
+}
+
 test "a student or a license that's assigned as the tablet leaves doesn't go with it" {
   with_server(() => {
     (lincoln, maple) = (add_site("LIN"), add_site("MAP"))

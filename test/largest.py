@@ -1,5 +1,5 @@
 #!/usr/bin/env python3
-"""Runs the built server: the largest transfer that its limits allow, and then a busy summer day."""
+"""Runs the built server: the largest transfer and check-in that its limits allow, and then a busy summer day."""
 from concurrent.futures import ThreadPoolExecutor
 
 from harness import ADMIN, School, add, call, running_server
@@ -44,6 +44,32 @@ def largest_transfer(apps):
     assert released == SLOTS * APPS
 
 
+def largest_check_in(apps):
+    """Half of a full cart is damaged or missing, and the other half gets the seats that it frees."""
+    oak, elm = School("OAK", apps, 0), School("ELM", apps, 0)
+    shared = [add("/licenses", app_id=app, owner="district", purchased=SLOTS // 2) for app in apps]
+    cart, tablets = oak.add_full_cart(SLOTS)
+    damaged, missing = tablets[:25], tablets[25:50]
+
+    transfer = oak.offer(elm, cart_id=cart)
+    lists = f"damaged_ids={','.join(map(str, damaged))}&missing_ids={','.join(map(str, missing))}"
+    preview = elm.call("GET", f"/transfers/{transfer}/preview?classroom_id={elm.room}&{lists}")
+
+    # An id may be repeated, so the lists are limited only by the size of a request.
+    report = {"classroom_id": elm.room, "damaged_ids": damaged * 2000, "missing_ids": missing * 2000}
+    assert elm.call("POST", f"/transfers/{transfer}/accept", report) == preview
+    assert preview["missing_ids"] == missing
+    assert [each["is_ready"] for each in elm.readiness()] == [False] * 25 + [True] * 50
+    outcomes = [each["outcome"] for each in oak.call("GET", f"/transfers/{transfer}")["tablets"]]
+    assert outcomes == ["damaged"] * 25 + ["missing"] * 25 + ["arrived"] * 50
+
+    elm.call("PUT", f"/tablets/{tablets[-1]}/condition", {"condition": "damaged"})
+    spare = add("/carts", classroom_id=oak.room, slots=1)
+    oak.call("PUT", f"/tablets/{missing[0]}/condition", {"condition": "working", "cart_id": spare})
+    assert [each["is_ready"] for each in oak.readiness()] == [True]
+    assert assigned(shared[0]) == assigned(shared[-1]) == SLOTS // 2
+
+
 def busy_day(apps):
     """Twelve schools each accept a cart at once, and compete for the district's seats."""
     schools = [School(f"S{i}", apps, 10) for i in range(12)]
@@ -65,3 +91,4 @@ with running_server():
     catalog = [add("/apps", name=f"{i:0200}") for i in range(APPS)]
     largest_transfer(catalog)
     busy_day(catalog[:10])
+    largest_check_in([add("/apps", name=f"Shared {i}") for i in range(APPS)])

@@ -155,6 +155,29 @@ data Use is Row { tablet_id: Int, student_id: Int }
 data Decision { arrival: Arrival, plans: List<TabletPlan> }
 
 fn work_out(manager: Manager, edit tx: Tx, incoming: Incoming, to: CheckIn) -> Decision {
+  // No tablet that's listed as missing arrives.
+  claim if succeeds {
+    every tablet in result.arrival.tablets {
+      tablet.condition is not :missing and not to.missing_ids.has(tablet.id.value)
+    }
+  }
+
+  // One that's listed as damaged arrives damaged, and one that isn't working is given no seat.
+  claim if succeeds {
+    every tablet in result.arrival.tablets {
+      (tablet.condition is :damaged or not to.damaged_ids.has(tablet.id.value))
+        and (tablet.condition is :working or tablet.licenses.assigned.is_empty())
+    }
+  }
+
+  // What the reply says of a tablet's licenses is in the plans, which are what's saved.
+  claim if succeeds {
+    every i, tablet in result.arrival.tablets {
+      result.plans.get(i)
+        == some(TabletPlan { tablet_id: tablet.id.value, licenses: tablet.licenses })
+    }
+  }
+
   offered = tx.all<IncomingTablet>(
     "select * from {access.incoming_tablets(incoming)} order by cart_id, slot"
   )

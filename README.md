@@ -2,7 +2,7 @@
 
 A school district's HTTP service, on Postgres, that transfers tablets between classrooms and schools. One school offers a cart, or some tablets without their cart. When the receiving school's technician accepts, one transaction renames the tablets, releases what must stay behind and assigns licenses for the new classroom's apps. Teachers see which tablets are ready and what each one lacks.
 
-| In a transfer | Within a school | To another school |
+| For a working tablet, in a transfer | Within a school | To another school |
 |-|-|-|
 | Name | Made afresh from the school, room, cart and slot, as in `MAP-204-C1-07` | The same |
 | Slot | Kept if the cart goes too, and otherwise a free one in the new cart | The same |
@@ -12,10 +12,14 @@ A school district's HTTP service, on Postgres, that transfers tablets between cl
 | The tablet's `local` settings, which its school sets | Go along | Are erased |
 | Student assignments | Go along for students of the new classroom, and end for others | End, and only admins can see them from then on |
 
-A tablet also inherits the settings of wherever it is. The layers are district, school, classroom, local and device, and a later one overrides an earlier one. NOTES.md has the finer rules, and the open questions.
+A tablet also inherits the settings of wherever it is. The layers are district, school, classroom, local and device, and a later one overrides an earlier one.
+
+A tablet's `condition` is `working`, `damaged` or `missing`. One that isn't working holds no student and no seat of a school's or the district's, and is never ready. A damaged one keeps its slot and can be transferred, and a missing one has no cart or slot until it's found. The receiving technician can check tablets in as damaged or missing. A missing one stays with the sending school, and the seats that either frees can go to the working ones. The transfer then shows each tablet's `outcome`: `arrived`, `damaged` or `missing`.
+
+NOTES.md has the finer rules.
 
 ## Running it
-`stet build` writes the server to tmp/main. It takes these settings, and creates its tables at the start. Several copies can share a database.
+`stet build` writes the server to tmp/main. It takes these settings, and creates its tables at the start. Several copies can share a database. Stop any that are from before tablets had conditions when you upgrade, since those would call a damaged tablet ready. They won't start again afterward.
 
 | Setting | |
 |-|-|
@@ -51,7 +55,7 @@ Once it says that it's listening, move a cart from Lincoln to Maple:
 The tablet is now `MAP-204-C1-01`, has one of Maple's seats for Math, and lacks only a student.
 
 ## Routes
-An *admin* reaches the whole district, a *technician* one school, and a *teacher* their own classrooms. A *manager* is an admin or a technician. What's out of reach gets 404, and a refusal gets 409 with a `code`. Lists take `limit` and `after`, and return `items` and `next`. A write that's sent again within a day, with the same `idempotency-key` header, isn't done twice, apart from issuing a token. If its first reply was over 1 MiB, or named a tablet that has since been retired, the repeat gets 409 `already_done`.
+An *admin* reaches the whole district, a *technician* one school, and a *teacher* their own classrooms. A *manager* is an admin or a technician. What's out of reach gets 404, and a refusal gets 409 with a `code`. Lists take `limit` and `after`, and return `items` and `next`. A write that's sent again within a day, with the same `idempotency-key` header, isn't done twice, apart from issuing a token. If its first reply was over 1 MiB, or showed the name of a tablet that has since been retired, the repeat gets 409 `already_done`.
 
 | Route | Who | Body, or query |
 |-|-|-|
@@ -67,8 +71,9 @@ An *admin* reaches the whole district, a *technician* one school, and a *teacher
 | `GET /classrooms/:id/readiness` | anyone | |
 | `GET /carts`, `/students` | anyone | `?classroom_id=` |
 | `POST /carts` | manager | `classroom_id`, `slots` |
-| `GET /tablets`, `/tablets/:id` | anyone | `?cart_id=`, `?serial=` |
+| `GET /tablets`, `/tablets/:id` | anyone | `?cart_id=`, `?serial=`, `?condition=` |
 | `POST /tablets` | manager | `serial`, `cart_id`, and optionally `slot` |
+| `PUT /tablets/:id/condition` | manager, or teacher for `damaged` | `condition`, and `cart_id` for a missing tablet that's been found |
 | `DELETE /tablets/:id` | admin | |
 | `GET /tablets/:id/licenses`, `/students`, `/settings` | anyone | |
 | `GET /licenses`, `/licenses/:id` | manager | |
@@ -85,36 +90,43 @@ An *admin* reaches the whole district, a *technician* one school, and a *teacher
 | `GET /transfers`, `/transfers/:id` | manager | `?status=` |
 | `POST /transfers` | sending manager | `to_school_id`, and `cart_id` or `tablet_ids` |
 | `POST /transfers/:id/cancel` | sending manager | |
-| `POST /transfers/:id/accept`, `GET /transfers/:id/preview` | receiving technician | `classroom_id` for a whole cart, or `cart_id` for loose tablets |
+| `POST /transfers/:id/accept`, `GET /transfers/:id/preview` | receiving technician | `classroom_id` for a whole cart, or `cart_id` for loose tablets. Optionally `damaged_ids` and `missing_ids`, which a preview takes with commas between the ids |
 | `POST /transfers/:id/decline` | receiving technician | |
 
 Every route needs a bearer token, apart from `GET /healthz`. A cart has up to 100 slots, a transfer up to 100 tablets, a classroom up to 200 apps, and a layer up to 100 settings.
 
 ## What's proved, checked and tested
 **Proved,** of the functions that decide. Gathering what they're given, and saving their answers, is only tested. That includes the SQL, counting a license's free seats, and putting each layer of settings in its place.
-- Licenses, when a transfer is accepted or a cart's gaps are filled (src/licensing.stet, src/provisioning.stet):
-  - A tablet gives up exactly the licenses that are another school's, and is given none of those.
-  - It's given seats only for apps that it needs and lacks, one for each, and the tablets together get no more than were free.
-  - The apps that are reported missing are exactly those that it needs and still lacks. An app is missing only if the tablets before it took every free seat that it could have had.
+- Licenses, when a transfer is accepted, a cart's gaps are filled or a tablet becomes working (src/licensing.stet, src/provisioning.stet):
+  - A working tablet gives up exactly the licenses that are another school's, and is given none of those.
+  - One that's checked in and isn't working gives up all but its device licenses, and is given nothing.
+  - A tablet is given seats only for apps that it needs and lacks, one for each. Together they get no more than were free, or are freed by those that aren't working.
+  - The apps that are reported missing are exactly those that it needs and still lacks. A working tablet goes without one only if the tablets before it took every seat that it could have had, including those that were just freed.
   - It gets one of the district's seats only once its school's have run out.
-  - Both routes save the plan that they made, and the seats that they list to delete and to insert are exactly the plan's.
+  - The plan that's made is the one that's saved, and the seats that are listed to delete and to insert are exactly the plan's.
+- Checking in (src/inspection.stet, src/arrivals.stet):
+  - The lists pass their check exactly when each id is in the transfer, and in only one of them.
+  - An acceptance never moves a tablet that's listed as missing, or shows it as arriving. One that's listed as damaged is shown as damaged, and is given no seats. That the others do arrive, and that one which was damaged already stays so, is only tested.
 - A cart's free slots are listed exactly, each once. New tablets get theirs from that list. (src/placement.stet)
-- A tablet is called ready exactly when it has each app, each setting and any student that its classroom needs, and what it lacks is listed exactly. Another tablet's never count. (src/readiness.stet, src/checklist.stet)
+- A tablet is called ready exactly when it's working and has each app, each setting and any student that its classroom needs, and what it lacks is listed exactly. It lacks repair exactly when it's damaged. A setting counts if it's among the tablet's local or device settings, or those that it inherits. Another tablet's never count. (src/readiness.stet, src/checklist.stet)
 - Each setting comes from the last layer that has it. (src/layers.stet)
 - The check before an acceptance passes only for a pending transfer to the technician's own school. That it does pass then is only tested. (src/access_transfers.stet)
 
 **Checked by the database at every commit,** whichever route writes (src/database.stet):
 - A school's license is only on that school's tablets, and a device's only on that device.
 - Assigned seats don't outnumber those purchased.
-- A slot exists, and holds at most one tablet.
+- A slot exists, and holds at most one tablet. A tablet has one unless it's missing.
+- A tablet that isn't working has no shared seat and no student.
 - A tablet changes schools only without its local settings, and with its student assignments sealed for good.
-- A tablet or a cart moves only if the transfer that it's in has been accepted, and only to that transfer's school.
-- A transfer is marked as accepted only in the name of the receiving school's technician, and only with its cart and all of its tablets at that school.
+- A tablet or a cart moves only if the transfer that it's in has been accepted, and only to that transfer's school. Apart from that, a tablet can go missing and be found, but only at its own school.
+- A transfer is marked as accepted only in the name of the receiving school's technician, and only with its cart at that school. Each tablet has to be there too, or else missing at the sending school, with an outcome that says which.
+- An outcome is set only in an accepted transfer, and never changes.
 - A transfer begins as pending, takes carts and tablets only while it is, and ends only once.
 
 **Only tested:**
 - Who may see and change what. Every route is tried in two worlds, to see that a school can't tell whether students used a tablet before it arrived, how many or who, even if the tablet has come back to it. Another two differ in which app another school has bought. How long a reply takes isn't compared. (src/access.tests)
-- Names, which slot each arriving tablet gets, which students keep a tablet within a school, that device settings go along, and that all of a transfer within a school moves. A plain model checks these, and the licenses, settings and readiness, after each step of generated transfers that have other changes between offer and acceptance. (src/model.tests, src/walks.tests)
+- Names, which slot each arriving tablet gets, which students keep a tablet within a school, that device settings go along, and that all that arrives in a transfer within a school moves. A plain model checks these, and the licenses, settings, conditions and readiness, after each step of generated transfers that have other changes between offer and acceptance. (src/model.tests, src/walks.tests)
+- Changing a tablet's condition, and that older data shows working tablets that arrived. (src/conditions.tests, src/upgrade.tests)
 - That a transfer is all or nothing under races, crashes and retries. (src/races.tests)
 - The built server, at the limits above. (test/largest.py)
-- That pages and whole-cart requests don't fetch long settings, spare licenses or students that their replies have no use for. (test/reading.py)
+- That pages and whole-cart requests don't fetch long settings, spare licenses or students that their replies have no use for. An acceptance does read a missing tablet's licenses, to release them. (test/reading.py)

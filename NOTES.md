@@ -13,6 +13,8 @@ None.
 7. A teacher is never told that a tablet is ready while it lacks something.
 8. A tablet that isn't working never holds a shared seat or a student, and is never called ready.
 9. A tablet that didn't arrive never becomes the receiving school's, unless it was that school's already.
+10. `last_students` never names a student who didn't have that tablet, or who has been removed.
+11. A tablet shows a caller the same `last_students` in a list as it does by itself.
 
 ## Other rules
 - A tablet is in at most one pending transfer, and can't be retired or marked missing during it. It may be damaged or repaired. A cart that's on offer takes no more tablets.
@@ -47,6 +49,11 @@ None.
 - A manager may set any condition. The classroom's teacher may set only `damaged`, and gets 403 for another even if the tablet has it. Setting the condition that a tablet has changes nothing.
 - A missing tablet that's found needs a `cart_id`, and at any other time that gets 400. It takes the cart's lowest free slot, and is renamed. The cart has to be at its own school (404, or `other_school` for an admin), not on offer (`in_transfer`) and with room (`no_room`), in that order.
 - A tablet that becomes working gets seats for its classroom's apps at once, as far as there are any. Its students don't come back.
+
+### Who last had a tablet
+- `GET /tablets` and `GET /tablets/:id` give a manager `last_students` on each damaged or missing tablet. A working tablet, a teacher's replies and all other replies have no such field.
+- It lists the student whose assignment ended last, however long ago and for whatever reason, or all who ended together, by ascending `student_id`. It's worked out from the assignments that remain, and is empty if there are none.
+- By rule 4, a technician's list comes only from the time since the tablet last came from another school. So one that's checked in damaged from another school has an empty list there, just as if nobody had used it. An admin's list comes from all of its history.
 
 ### Checking in
 - An id in `damaged_ids` or `missing_ids` that isn't in the transfer, or is in both, gets 400. One that's twice in the same list counts once.

@@ -16,6 +16,8 @@ A tablet also inherits the settings of wherever it is. The layers are district, 
 
 A tablet's `condition` is `working`, `damaged` or `missing`. One that isn't working holds no student and no seat of a school's or the district's, and is never ready. A damaged one keeps its slot and can be transferred, and a missing one has no cart or slot until it's found. The receiving technician can check tablets in as damaged or missing. A missing one stays with the sending school, and the seats that either frees can go to the working ones. The transfer then shows each tablet's `outcome`: `arrived`, `damaged` or `missing`.
 
+In `GET /tablets` and `GET /tablets/:id`, technicians and admins get `last_students` on each damaged or missing tablet. It has the `student_id`, `student_name` and `ended_at` of the assignment that ended last, or of all that ended together. Only an admin is told of students from before the tablet came from another school.
+
 NOTES.md has the finer rules.
 
 ## Running it

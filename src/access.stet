@@ -83,9 +83,13 @@ pub Manager is verbs.Caller<Text> {
   }
 }
 
+// Returns none for a teacher.
+pub fn User.manager(self) -> Manager? {
+  if @reach is :own_classrooms(_) { none } else { Manager { user: self } }
+}
+
 pub fn User.as_manager(self) -> Manager {
-  if @reach is :own_classrooms(_) { fail error.forbidden("A teacher can't do this.") }
-  Manager { user: self }
+  @manager() else fail error.forbidden("A teacher can't do this.")
 }
 
 pub Admin is verbs.Caller<Text> {
@@ -411,5 +415,20 @@ pub fn usage(user: User) -> sql.Rows<Usage> {
   """
     select tablet_id, student_id, student.name as student_name, started_at, ended_at
     from {rows} join {Students.rows()} on student.id = assignment.student_id
+    """
+}
+
+pub data LastStudent is Json, Row { student_id: Int, student_name: Text, ended_at: Moment }
+pub data LastUse is Row { tablet_id: Int, student: LastStudent }
+
+// Each tablet's assignments that ended last. Those that end in one transaction tie, since now() is
+// when it began. Only the ones in reach are ranked, so a sealed one can't push another out.
+pub fn last_uses(manager: Manager, tablet_ids: [Int]) -> sql.Rows<LastUse> {
+  """
+    select tablet_id, student_id, student_name, ended_at
+    from (
+      select *, rank() over (partition by tablet_id order by ended_at desc) as recency
+      from {usage(manager.user)} where tablet_id = any({tablet_ids}) and ended_at is not null) ended
+    where recency = 1
     """
 }

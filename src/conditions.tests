@@ -120,7 +120,7 @@ test "a missing tablet leaves its classroom and frees its slot" {
     expect tom.get("/tablets/{add_tablet(cart, "E")}").int_at("slot") == 4
     expect refusal(mark(tom, d, "working", cart)) == "409 no_room"
     expect tom.get("/tablets/{d}").body
-      == `{"id":4,"serial":"D","name":"LIN-101-C1-04","school_id":1,"cart_id":null,"slot":null,"condition":"missing"}`
+      == `{"id":4,"serial":"D","name":"LIN-101-C1-04","school_id":1,"cart_id":null,"slot":null,"condition":"missing","last_students":[]}`
   })
 }
 

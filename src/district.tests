@@ -161,6 +161,10 @@ pub fn users_of(client: TestClient, tablet: Int) -> List<Text> {
   names
 }
 
+pub fn hand_back(tablet: Int, student: Int) {
+  expect admin().delete("/tablets/{tablet}/students/{student}").status() == 204
+}
+
 // Replaces the layer of settings at `path` with a JSON object.
 pub fn configure(path: Str, settings: Str) {
   expect admin().put(path, "\{\"settings\":{settings}}").status() == 204

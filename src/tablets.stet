@@ -6,7 +6,7 @@ import sql { Row }
 import server/db { Page, Tx }
 import server/http { Created }
 import server/verbs { Verbs }
-import ./access { Admin, Manager, User }
+import ./access { Admin, LastStudent, LastUse, Manager, User }
 import ./api { Added, Paging }
 import ./carts { Cart }
 import ./classrooms
@@ -16,7 +16,7 @@ import ./schools
 
 pub fn add_routes(edit router: http.Router<Text>) {
   router.query("GET /tablets", list_tablets)
-  router.query("GET /tablets/:id", find)
+  router.query("GET /tablets/:id", show_tablet)
   router.change("POST /tablets", register)
   router.change("DELETE /tablets/:id", retire)
 }
@@ -66,12 +66,44 @@ data Filter is http.Query {
   condition: Condition? = none,
 }
 
-fn list_tablets(user: User, edit tx: Tx, filter: Filter, paging: Paging) -> Page<Tablet> {
+fn list_tablets(user: User, edit tx: Tx, filter: Filter, paging: Paging) -> Page<TabletView> {
   var rows = access.tablets(user)
   if filter.cart_id is some(id) { rows = rows.where("cart_id = {id}") }
   if filter.serial is some(serial) { rows = rows.where("serial = {serial.upper_ascii()}") }
   if filter.condition is some(condition) { rows = rows.where("condition = {condition}") }
-  tx.page<Tablet>(rows, "id", paging.page())
+  page = tx.page<Tablet>(rows, "id", paging.page())
+  Page { items: views(user, edit tx, page.items), next: page.next }
+}
+
+fn show_tablet(user: User, edit tx: Tx, id: Int) -> TabletView {
+  views(user, edit tx, [find(user, edit tx, id)])[0]
+}
+
+data TabletView is Json { tablet: Flat<Tablet>, last_students: List<LastStudent>? = none }
+
+// Tells a manager who last had each tablet that isn't working.
+fn views(user: User, edit tx: Tx, tablets: [Tablet]) -> List<TabletView> {
+  ids = tablets.filter(tablet => tablet.condition is not :working).map(tablet => tablet.id)
+  if user.manager() is some(manager) and not ids.is_empty() {
+    last_uses =
+      tx.all<LastUse>("select * from {access.last_uses(manager, ids)} order by student_id")
+    return with_last_students(tablets, last_uses)
+  }
+
+  tablets.map(tablet => TabletView { tablet: Flat(tablet) })
+}
+
+// `last_uses` is about all of the tablets.
+fn with_last_students(tablets: [Tablet], last_uses: [LastUse]) -> List<TabletView> {
+  by_tablet = last_uses.group_by(use => use.tablet_id)
+  tablets.map(tablet => TabletView {
+    tablet: Flat(tablet),
+    last_students: if tablet.condition is :working {
+      none
+    } else {
+      (by_tablet.get(tablet.id) else []).map(use => use.student)
+    },
+  })
 }
 
 data NewTablet is Json { serial: Serial, cart_id: Int, slot: Slot? = none }

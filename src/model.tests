@@ -41,7 +41,7 @@ const the_district = 3
 fn shared_license(app: Int, owner: Int) -> Int { (app - 1) * 3 + owner }
 
 data License { buyer: Buyer, purchased: Int }
-data Use { student: Int, is_over: Bool = false }
+data Use { student: Int, ended_in: Int? = none }  // It's the number of the step that ended it.
 data Room { apps: Set<Int>, keys: Set<Int> = Set(), needs_student: Bool = false }
 
 // A layer of settings, and whose it is.
@@ -70,11 +70,19 @@ data Model {
   rooms: Map<Int, Room> = Map(),
   room_of_cart: Map<Int, Id> = Map(),
   room_of_student: Map<Int, Int> = Map(),
+  id_of_student: Map<Int, Int> = Map(),
   licenses: Map<Int, License> = Map(),
   tablets: List<Tablet> = [],
   offers: List<Offer> = [],
   outcomes: Map<Int, Map<Int, Text>> = Map(),  // By accepted transfer, and then by tablet's id
   keys_in: Map<Layer, Set<Int>> = Map(),       // Each setting's value is the path of its layer.
+  steps_taken: Int = 0,
+}
+
+fn Use.is_over(self) -> Bool { @ended_in is not none }
+
+fn Use.end(edit self, step: Int) {
+  if not @is_over() { @ended_in = step }
 }
 
 fn Model.technician(self, school: Int) -> TestClient { @sites[school - 1].technician }
@@ -148,11 +156,13 @@ pub type Step =
   | lend(tablet: Which, student: Id)
   | hand_in(tablet: Which, student: Id)
   | move_student(student: Id, room: Id)
+  | replace_student(student: Id)
   | configure(layer: Layer, keys: Ids)
   | set_needs(room: Id, apps: Ids, keys: Ids, student: Bool)
 
 // Takes the step in the model and on the server, and expects both to allow it or both to refuse.
 fn Model.take_step(edit self, step: Step) {
+  @steps_taken += 1
   match step {
     :offer_cart(cart, to) => _ = @offer_cart(cart, to)
     :offer_tablets(tablets, to) => _ = @offer_tablets(tablets, to)
@@ -177,6 +187,7 @@ fn Model.take_step(edit self, step: Step) {
     :lend(tablet, student) => @lend(tablet, student)
     :hand_in(tablet, student) => @hand_in(tablet, student)
     :move_student(student, room) => @move_student(student, room)
+    :replace_student(student) => @replace_student(student)
     :configure(layer, chosen) => @configure(layer, chosen)
     :set_needs(room, apps, chosen, student) =>
       @set_needs(room, Room { apps: Set.of(apps), keys: Set.of(chosen), needs_student: student })
@@ -292,8 +303,8 @@ fn outcome_of(state: State) -> Text {
 // `path`.
 fn Model.arrive(edit self, tablet: Which, before: [Int], offer: Offer, reply: Reply, path: Str) {
   if offer.from != offer.to {
-    ended = @tablets[tablet].uses.map(use => Use { ..use, is_over: true })
-    @tablets[tablet].sealed.append(ended)
+    for edit use in @tablets[tablet].uses { use.end(@steps_taken) }
+    @tablets[tablet].sealed.append(@tablets[tablet].uses)
     @tablets[tablet].uses.clear()
     _ = @keys_in.swap_remove(:local(tablet))
     @tablets[tablet].seats.retain((app, license) => license != shared_license(app, offer.from))
@@ -301,13 +312,14 @@ fn Model.arrive(edit self, tablet: Which, before: [Int], offer: Offer, reply: Re
 
   room = @room(tablet)
   for edit use in @tablets[tablet].uses {
-    if @room_of_student[use.student] != room { use.is_over = true }
+    if @room_of_student[use.student] != room { use.end(@steps_taken) }
   }
 
   kept = @held(tablet)
   @license(tablet)
 
-  students = @tablets[tablet].uses.filter(use => not use.is_over).map(use => use.student)
+  students =
+    @tablets[tablet].uses.filter(use => not use.is_over()).map(use => @id_of_student[use.student])
   expect reply.int_at("{path}.id") == @tablets[tablet].id
   expect reply.text_at("{path}.condition") == "{@tablets[tablet].state}"
   expect reply.json_at("{path}.kept_student_ids") == json.encode(students.sorted())
@@ -348,7 +360,7 @@ fn Model.stop_working(edit self, tablet: Which, state: State) {
     _ = @tablets[tablet].seats.swap_remove(app)
   }
 
-  for edit use in @tablets[tablet].uses { use.is_over = true }
+  for edit use in @tablets[tablet].uses { use.end(@steps_taken) }
   if state is :missing {
     @tablets[tablet].last_seen = LastSeen { school: @school(tablet), name: @name(tablet) }
     @tablets[tablet].cart = 0
@@ -469,7 +481,7 @@ fn Model.take_back(edit self, tablet: Which, app: Int) {
 // ## Students
 
 fn Model.lend(edit self, tablet: Which, student: Int) {
-  reply = admin().put("{@path(tablet)}/students/{student}", "")
+  reply = admin().put("{@path(tablet)}/students/{@id_of_student[student]}", "")
   is_elsewhere = school_of(@room_of_student[student]) != @school(tablet)
   if succeeds_unless(reply, [
     (not @is_working(tablet), "409 not_working"),
@@ -480,24 +492,41 @@ fn Model.lend(edit self, tablet: Which, student: Int) {
 }
 
 fn Model.hand_in(edit self, tablet: Which, student: Int) {
-  reply = @keeper(tablet).delete("{@path(tablet)}/students/{student}")
+  reply = @keeper(tablet).delete("{@path(tablet)}/students/{@id_of_student[student]}")
   at = @tablets[tablet].uses.find(Use { student })
   _ = succeeds_unless(reply, [(at is none, "404")])
-  if at is some(i) { @tablets[tablet].uses[i].is_over = true }
+  if at is some(i) { @tablets[tablet].uses[i].end(@steps_taken) }
 }
 
 fn Model.move_student(edit self, student: Int, room: Int) {
   school = school_of(@room_of_student[student])
-  reply = @technician(school).put("/students/{student}/classroom", with_id("classroom_id", room))
+  reply = @technician(school)
+    .put("/students/{@id_of_student[student]}/classroom", with_id("classroom_id", room))
   if succeeds_unless(reply, [(school_of(room) != school, "404")]) {
     @room_of_student[student] = room
   }
 }
 
+fn Model.enroll(edit self, student: Int, room: Int) {
+  @room_of_student[student] = room
+  @id_of_student[student] = add_student(room, "S{student}")
+}
+
+// Removes a student, and adds another of the same name.
+fn Model.replace_student(edit self, student: Int) {
+  expect admin().delete("/students/{@id_of_student[student]}").status() == 204
+  for edit tablet in @tablets {
+    tablet.uses.retain(use => use.student != student)
+    tablet.sealed.retain(use => use.student != student)
+  }
+
+  @enroll(student, @room_of_student[student])
+}
+
 fn Model.lacks_student(self, tablet: Which) -> Bool {
   room = @room(tablet)
   @rooms[room].needs_student
-    and @tablets[tablet].uses.all(use => use.is_over or @room_of_student[use.student] != room)
+    and @tablets[tablet].uses.all(use => use.is_over() or @room_of_student[use.student] != room)
 }
 
 // ## Settings and needs
@@ -568,6 +597,10 @@ fn Model.compare(self) {
   }
 
   for i in 0..4 { @compare_tablet(i) }
+  @compare_last_students(admin(), tablet => tablet.sealed + tablet.uses)
+  for site in @sites {
+    @compare_last_students(site.technician, tablet => tablet.uses)
+  }
 
   expect json.decode<List<Stock>>(admin().get("/licenses").json_at("items"))
     == @licenses.keys()
@@ -602,6 +635,29 @@ fn Model.compare_tablet(self, i: Which) {
   expect users_of(admin(), tablet.id) == names(tablet.sealed + tablet.uses)
 }
 
+data Named is Json { student_id: Int, student_name: Text }
+data Listed is Json { id: Int, last_students: List<Named>? = none }
+
+// `history` returns the uses of a tablet that this manager may know of.
+fn Model.compare_last_students(self, manager: TestClient, history: fn(Tablet) -> List<Use>) {
+  page = manager.get("/tablets")
+  for n, shown in json.decode<List<Listed>>(page.json_at("items")) {
+    tablet = @tablets.first_where(each => each.id == shown.id) else panic("it was retired")
+    if tablet.state is :working {
+      expect shown.last_students is none
+      continue
+    }
+
+    uses = history(tablet)
+    latest = uses.filter_map(use => use.ended_in).max()
+    named = uses
+      .filter(use => use.ended_in == latest)
+      .map(use => Named { student_id: @id_of_student[use.student], student_name: "S{use.student}" })
+    expect shown.last_students == named.sorted_by(each => each.student_id)
+    expect manager.get("/tablets/{tablet.id}").body == page.json_at("items.{n}")
+  }
+}
+
 data Line is Json { id: Int, outcome: Text }
 
 fn Model.compare_outcomes(self) {
@@ -612,7 +668,7 @@ fn Model.compare_outcomes(self) {
 }
 
 fn names(uses: [Use]) -> List<Text> {
-  uses.map(use => if use.is_over { "S{use.student} (ended)" } else { "S{use.student}" })
+  uses.map(use => if use.is_over() { "S{use.student} (ended)" } else { "S{use.student}" })
 }
 
 // ## Tests
@@ -634,7 +690,7 @@ fn set_up() -> Model {
     apps = Set.of(ids.filter(app => app != room))
     model.set_needs(room, Room { apps, keys: Set.of([1]), needs_student: true })
     model.room_of_cart[add_cart(room, cart_size)] = room
-    model.room_of_student[add_student(room, "S{room}")] = room
+    model.enroll(room, room)
   }
 
   for (cart, slot) in [(1, 1), (1, 2), (2, 1), (3, 1)] {
@@ -711,5 +767,24 @@ test "a tablet's readiness turns on its student and its settings, as it moves" {
       :configure(:classroom(3), [1]),
     ],
     min_acceptances: 2,
+  )
+}
+
+test "who last had a tablet turns on moves within and between schools, and on removed students" {
+  play(
+    [
+      :lend(1, 1),
+      :move_student(2, 1),
+      :move_tablets([0], 2),  // This ends both of its assignments.
+      :lend(1, 2),
+      :move_student(2, 2),
+      :move_cart(1, 2),  // This ends only the first student's.
+      :mark(0, :damaged, none, :technician),
+      :mark(1, :damaged, none, :technician),
+      :replace_student(2),
+      :move_tablets([0, 1], 3),
+      :replace_student(1),
+    ],
+    min_acceptances: 3,
   )
 }

@@ -102,6 +102,10 @@ test "the server agrees with the model over a long summer" (seed: Seed) {
 test "the server agrees with the model over a summer of damaged and missing tablets" (seed: Seed) {
   set_time_limit(10m)
   var rng = random.new(seed), steps = List<Step>()
-  for _ in 0..10 { steps.append(rough_round(edit rng)) }
+  for n in 0..10 {
+    steps.append(rough_round(edit rng))
+    if n % 2 == 1 { steps.push(:replace_student(1 + n % 3)) }
+  }
+
   play(steps, min_acceptances: 4)
 }

@@ -99,6 +99,31 @@ test "a student or a seat that's given as a tablet stops working doesn't stay on
   })
 }
 
+test "a tablet that's read as it's repaired and lent again shows who last had it at one moment" {
+  with_server(() => {
+    lincoln = add_site("LIN")
+    (tom, tablet) = (lincoln.technician, add_tablet(add_cart(lincoln.classroom, 1), "A"))
+    (ann, bo) = (add_student(lincoln.classroom, "Ann"), add_student(lincoln.classroom, "Bo"))
+    lend(tablet, ann)
+    expect mark(tom, tablet, "damaged").status() == 204
+
+    tasks.each_index(3, i => {
+      if i == 0 {
+        expect mark(tom, tablet, "working").status() == 204
+        lend(tablet, bo)
+        expect mark(tom, tablet, "missing").status() == 204
+        return
+      }
+
+      for _ in 0..3 {
+        shown = if i == 1 { tom.get("/tablets/{tablet}").body } else { tom.get("/tablets").body }
+        expect shown.contains("Ann") == shown.contains("damaged")
+        expect shown.contains("Bo") == shown.contains("missing")
+      }
+    })
+  })
+}
+
 test "a transfer that's accepted and canceled at once ends one way" {
   with_server(() => {
     (lincoln, maple) = (add_site("LIN"), add_site("MAP"))

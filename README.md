@@ -131,4 +131,4 @@ Every route needs a bearer token, apart from `GET /healthz`. A cart has up to 10
 - Changing a tablet's condition, and that older data shows working tablets that arrived. (src/conditions.tests, src/upgrade.tests)
 - That a transfer is all or nothing under races, crashes and retries. (src/races.tests)
 - The built server, at the limits above. (test/largest.py)
-- That pages and whole-cart requests don't fetch long settings, spare licenses or students that their replies have no use for. An acceptance does read a missing tablet's licenses, to release them. (test/reading.py)
+- That pages and whole-cart requests don't fetch long settings, spare licenses, students or past assignments that their replies have no use for. An acceptance does read a missing tablet's licenses, to release them. (test/reading.py)

@@ -1,5 +1,5 @@
 #!/usr/bin/env python3
-"""Runs the built server: the largest transfer and check-in that its limits allow, and then a busy summer day."""
+"""Runs the built server: the largest transfer, check-in and page that its limits allow, and a busy summer day."""
 from concurrent.futures import ThreadPoolExecutor
 
 from harness import ADMIN, School, add, call, running_server
@@ -70,6 +70,22 @@ def largest_check_in(apps):
     assert assigned(shared[0]) == assigned(shared[-1]) == SLOTS // 2
 
 
+def largest_page():
+    """A full page of tablets stop working, each shared by ten students with the longest names."""
+    ash = School("ASH", [], 0)
+    tablets = ash.add_full_cart(SLOTS)[1] + ash.add_full_cart(SLOTS)[1]
+    students = [add("/students", name=f"{i:0200}", classroom_id=ash.room) for i in range(20)]
+    groups = [students[i % 2 :: 2] for i in range(len(tablets))]
+    for tablet, group, condition in zip(tablets, groups, ["damaged"] * SLOTS + ["missing"] * SLOTS):
+        for student in reversed(group):
+            ash.call("PUT", f"/tablets/{tablet}/students/{student}")
+        ash.call("PUT", f"/tablets/{tablet}/condition", {"condition": condition})
+
+    page = ash.call("GET", "/tablets?limit=200")["items"]
+    assert [[last["student_id"] for last in each["last_students"]] for each in page] == groups
+    assert page == [ash.call("GET", f"/tablets/{tablet}") for tablet in tablets]
+
+
 def busy_day(apps):
     """Twelve schools each accept a cart at once, and compete for the district's seats."""
     schools = [School(f"S{i}", apps, 10) for i in range(12)]
@@ -92,3 +108,4 @@ with running_server():
     largest_transfer(catalog)
     busy_day(catalog[:10])
     largest_check_in([add("/apps", name=f"Shared {i}") for i in range(APPS)])
+    largest_page()

@@ -71,6 +71,7 @@ def lend(school, tablets):
     student = add("/students", name="Ann", classroom_id=school.room)
     for tablet in tablets:
         school.call("PUT", f"/tablets/{tablet}/students/{student}")
+    return student
 
 
 def nothing_extra(school, tablets):
@@ -92,6 +93,13 @@ def unneeded_licenses(school, tablets):
 def more_students(school, tablets):
     for _ in range(EXTRAS):
         lend(school, tablets)
+
+
+def past_students(school, tablets):
+    for _ in range(EXTRAS):
+        student = lend(school, tablets)
+        for tablet in tablets:
+            school.call("DELETE", f"/tablets/{tablet}/students/{student}")
 
 
 def read_routes():
@@ -120,12 +128,12 @@ def costs(code, app, load):
     }
     found = {}
 
-    def measure(method, route, body=None):
+    def measure(method, route, body=None, when=""):
         path = re.sub(r"(\w+)/:id", lambda match: f"{match[1]}/{ids[match[1]]}", route)
         Relay.sizes.clear()
         reply = school.call(method, f"{path}?classroom_id={next_room}" if "preview" in path else path, body)
         assert any(Relay.sizes), "the relay saw no rows"
-        found[f"{method} {route}"] = (sum(Relay.sizes), len(json.dumps(reply)))
+        found[f"{method} {route}{when}"] = (sum(Relay.sizes), len(json.dumps(reply)))
         return reply
 
     # Of the writes, these are the ones that work on many tablets.
@@ -135,6 +143,11 @@ def costs(code, app, load):
         measure("GET", route)
     measure("POST", "/transfers/:id/accept", {"classroom_id": next_room})
     measure("POST", "/carts/:id/release-unneeded-licenses")
+
+    for tablet in tablets:
+        school.call("PUT", f"/tablets/{tablet}/condition", {"condition": "damaged"})
+    for route in ["/tablets", "/tablets/:id"]:
+        measure("GET", route, when=" when damaged")
     return found
 
 
@@ -143,7 +156,7 @@ with running_server(DATABASE_URL=start_relay()):
     plain = costs("PLAIN", math, nothing_extra)
     assert "GET /classrooms/:id/readiness" in plain, "the routes weren't found"
     wasteful = []
-    for i, load in enumerate([longer_settings, unneeded_licenses, more_students]):
+    for i, load in enumerate([longer_settings, unneeded_licenses, more_students, past_students]):
         for request, (read, replied) in costs(f"LOAD{i}", math, load).items():
             more_read, more_replied = read - plain[request][0], replied - plain[request][1]
             if more_read > BYTES_PER_BYTE * max(more_replied, 0) + SLACK:

@@ -112,6 +112,7 @@ Every route needs a bearer token, apart from `GET /healthz`. A cart has up to 10
 - A cart's free slots are listed exactly, each once. New tablets get theirs from that list. (src/placement.stet)
 - A tablet is called ready exactly when it's working and has each app, each setting and any student that its classroom needs, and what it lacks is listed exactly. It lacks repair exactly when it's damaged. A setting counts if it's among the tablet's local or device settings, or those that it inherits. Another tablet's never count. (src/readiness.stet, src/checklist.stet)
 - Each setting comes from the last layer that has it. (src/layers.stet)
+- Of the last assignments that were found for a page or a single tablet, each tablet that isn't working lists exactly its own, and never another's. A working one has no `last_students`. Finding them is only tested. (src/tablets.stet)
 - The check before an acceptance passes only for a pending transfer to the technician's own school. That it does pass then is only tested. (src/access_transfers.stet)
 
 **Checked by the database at every commit,** whichever route writes (src/database.stet):
@@ -129,6 +130,7 @@ Every route needs a bearer token, apart from `GET /healthz`. A cart has up to 10
 - Who may see and change what. Every route is tried in two worlds, to see that a school can't tell whether students used a tablet before it arrived, how many or who, even if the tablet has come back to it. Another two differ in which app another school has bought. How long a reply takes isn't compared. (src/access.tests)
 - Names, which slot each arriving tablet gets, which students keep a tablet within a school, that device settings go along, and that all that arrives in a transfer within a school moves. A plain model checks these, and the licenses, settings, conditions and readiness, after each step of generated transfers that have other changes between offer and acceptance. (src/model.tests, src/walks.tests)
 - Changing a tablet's condition, and that older data shows working tablets that arrived. (src/conditions.tests, src/upgrade.tests)
+- Which assignments ended last, their order, that a removed student isn't named, that a list and a single tablet find the same ones, and that teachers aren't told. The model checks all but the last. (src/last_students.tests)
 - That a transfer is all or nothing under races, crashes and retries. (src/races.tests)
 - The built server, at the limits above. (test/largest.py)
 - That pages and whole-cart requests don't fetch long settings, spare licenses, students or past assignments that their replies have no use for. An acceptance does read a missing tablet's licenses, to release them. (test/reading.py)

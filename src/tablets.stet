@@ -95,6 +95,27 @@ fn views(user: User, edit tx: Tx, tablets: [Tablet]) -> List<TabletView> {
 
 // `last_uses` is about all of the tablets.
 fn with_last_students(tablets: [Tablet], last_uses: [LastUse]) -> List<TabletView> {
+  claim result.size == tablets.size
+
+  // One that isn't working lists exactly its own, in order, whichever others are shown with it.
+  claim every i in 0..tablets.size {
+    result[i].tablet == Flat(tablets[i])
+      and result[i].last_students
+        == if tablets[i].condition is :working {
+          none
+        } else {
+          some(last_uses.filter(use => use.tablet_id == tablets[i].id).map(use => use.student))
+        }
+  }
+
+  // It never names a student who only had another tablet.
+  claim every i in 0..tablets.size {
+    (result[i].last_students else []).all(student => last_uses.has(LastUse {
+      tablet_id: tablets[i].id,
+      student,
+    }))
+  }
+
   by_tablet = last_uses.group_by(use => use.tablet_id)
   tablets.map(tablet => TabletView {
     tablet: Flat(tablet),

@@ -98,22 +98,29 @@ An *admin* reaches the whole district, a *technician* one school, and a *teacher
 Every route needs a bearer token, apart from `GET /healthz`. A cart has up to 100 slots, a transfer up to 100 tablets, a classroom up to 200 apps, and a layer up to 100 settings.
 
 ## What's proved, checked and tested
-**Proved,** of the functions that decide. Gathering what they're given, and saving their answers, is only tested. That includes the SQL, counting a license's free seats, and putting each layer of settings in its place.
-- Licenses, when a transfer is accepted, a cart's gaps are filled or a tablet becomes working (src/licensing.stet, src/provisioning.stet):
+**Proved,** of the functions that decide. Calling them with the right facts, and saving their answers, is only tested. That includes all of the SQL, which tablets are planned for and which of those count as working, counting a license's free seats, and putting each layer of settings in its place.
+- The plan for licenses, which is made when a transfer is accepted, a cart's gaps are filled or a tablet becomes working (src/licensing.stet, src/provisioning.stet):
   - A working tablet gives up exactly the licenses that are another school's, and is given none of those.
-  - One that's checked in and isn't working gives up all but its device licenses, and is given nothing.
-  - A tablet is given seats only for apps that it needs and lacks, one for each. Together they get no more than were free, or are freed by those that aren't working.
-  - The apps that are reported missing are exactly those that it needs and still lacks. A working tablet goes without one only if the tablets before it took every seat that it could have had, including those that were just freed.
-  - It gets one of the district's seats only once its school's have run out.
-  - The plan that's made is the one that's saved, and the seats that are listed to delete and to insert are exactly the plan's.
+  - A tablet that's checked in and isn't working gives up all but its device licenses, and is given nothing.
+  - A tablet is given seats only for apps that it needs and lacks, one for each.
+  - The tablets together get no more seats than were free, plus those that damaged and missing ones give up.
+  - A tablet gets one of the district's seats only once its school's have run out.
+  - A working tablet goes without an app only if the tablets before it took every seat that it could have had, including those just given up.
+  - The apps that are reported missing are exactly those that a tablet needs and still lacks.
+  - The plan is passed on unchanged to be saved, and the lists of seats to delete and to insert match it.
 - Checking in (src/inspection.stet, src/arrivals.stet):
-  - The lists pass their check exactly when each id is in the transfer, and in only one of them.
-  - An acceptance never moves a tablet that's listed as missing, or shows it as arriving. One that's listed as damaged is shown as damaged, and is given no seats. That the others do arrive, and that one which was damaged already stays so, is only tested.
-- A cart's free slots are listed exactly, each once. New tablets get theirs from that list. (src/placement.stet)
-- A tablet is called ready exactly when it's working and has each app, each setting and any student that its classroom needs, and what it lacks is listed exactly. It lacks repair exactly when it's damaged. A setting counts if it's among the tablet's local or device settings, or those that it inherits. Another tablet's never count. (src/readiness.stet, src/checklist.stet)
+  - `damaged_ids` and `missing_ids` pass their check exactly when each id is in the transfer, and none is in both.
+  - A tablet that's listed as missing is never shown as arriving, or given a new school, slot or name. Taking it out of its cart and marking it missing is only tested.
+  - A tablet that's listed as damaged is shown as damaged, and is given no seats.
+  - It's only tested that the other tablets do arrive, and that one which was damaged already stays so.
+- The list of a cart's free slots has every empty slot once, and no other. That a new, found or arriving tablet gets its slot from that list is only tested. (src/placement.stet)
+- Readiness (src/readiness.stet, src/checklist.stet):
+  - A tablet is called ready exactly when it's working and has each app, each setting and any student that its classroom needs.
+  - All that it lacks is listed, and nothing else. It lacks repair exactly when it's damaged.
+  - A setting counts if the tablet has it or inherits it. What another tablet has never counts.
 - Each setting comes from the last layer that has it. (src/layers.stet)
-- Of the last assignments that were found for a page or a single tablet, each tablet that isn't working lists exactly its own, and never another's. A working one has no `last_students`. Finding them is only tested. (src/tablets.stet)
-- The check before an acceptance passes only for a pending transfer to the technician's own school. That it does pass then is only tested. (src/access_transfers.stet)
+- In `last_students`, a damaged or missing tablet lists exactly the assignments that were found for it, and never another tablet's. A working one has no list. Finding those that ended last is only tested, and can go wrong if a student hands the tablet back just as it stops working (see REVIEWS.md). (src/tablets.stet)
+- The check before an acceptance refuses a transfer that isn't pending, or isn't to the technician's own school. That it allows the rest is only tested. (src/access_transfers.stet)
 
 **Checked by the database at every commit,** whichever route writes (src/database.stet):
 - A school's license is only on that school's tablets, and a device's only on that device.
@@ -123,8 +130,10 @@ Every route needs a bearer token, apart from `GET /healthz`. A cart has up to 10
 - A tablet changes schools only without its local settings, and with its student assignments sealed for good.
 - A tablet or a cart moves only if the transfer that it's in has been accepted, and only to that transfer's school. Apart from that, a tablet can go missing and be found, but only at its own school.
 - A transfer is marked as accepted only in the name of the receiving school's technician, and only with its cart at that school. Each tablet has to be there too, or else missing at the sending school, with an outcome that says which.
-- An outcome is set only in an accepted transfer, and never changes.
-- A transfer begins as pending, takes carts and tablets only while it is, and ends only once.
+- A tablet that was offered gets its outcome only if the transfer is accepted, and that never changes.
+- A transfer begins as pending, and ends only once. An existing cart or tablet can be put on offer only in a pending transfer.
+
+The last two don't stop plain SQL from inserting a new tablet, or a new line with an outcome, into a transfer that has ended. No route does that.
 
 **Only tested:**
 - Who may see and change what. Every route is tried in two worlds, to see that a school can't tell whether students used a tablet before it arrived, how many or who, even if the tablet has come back to it. Another two differ in which app another school has bought. How long a reply takes isn't compared. (src/access.tests)

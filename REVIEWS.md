@@ -43,3 +43,25 @@ These look deliberate, and follow from NOTES.md. Each was tried, and could hurt 
 ### README.md's promises
 - No claim says that a new tablet's slot comes from the list of free ones, that a repaired or found tablet is planned for, or that a missing one is taken out of its cart. Those are only tested.
 - Two of the database's rules cover updates but not inserts. By plain SQL, it took a new line with an outcome in a canceled transfer, and a new tablet that names an accepted transfer. No route does either.
+
+## 2027-01-08, of df135fc
+A second review of the same code, looking where the first didn't. No new bug was found, and no way to break the three rules in SPEC.md. The bug above hasn't been fixed. README.md's list of what's proved wasn't checked again.
+
+### For the owner to decide
+Each was tried, and could hurt someone. None breaks a rule that's written down.
+1. **An acceptance ignores `missing_ids` in its URL, which is where a preview takes it.** A preview with `?missing_ids=7` showed tablet 7 as missing. `POST /transfers/:id/accept?missing_ids=7`, with just `classroom_id` in the body, got 200 and recorded it as `arrived`, for good. Once the receiver marked it missing, its `last_students` was `[]` there, and the sender got 404. Unknown parameters are ignored on other routes too, so a preview with `missing_id=7` has it arrive, and `GET /tablets?classroom_id=` isn't filtered. An unknown field in a body gets 400. Should these?
+2. **Marking the wrong tablet damaged can't be fully undone.** A teacher's one request frees its shared seats, and marking it working gives back only those for the classroom's apps. A seat that was assigned by hand, as for one student's own app, stayed off. Neither reply says which seats were freed.
+3. **Changing only a classroom's apps drops its other needs.** `PUT /classrooms/:id/needs` with just `app_ids` cleared `settings` and `student`. A tablet that lacked both was then shown as ready. README.md calls those fields optional, and doesn't say that leaving them out clears them.
+4. **`GET /healthz` says `ok` while the database can't be reached.** It still did after 15 s, though `GET /tablets` got 503. A monitor wouldn't notice the outage.
+5. **A student's name can't be corrected.** The only way is to remove the student and add them again, which erases who had which tablet.
+6. **A technician can't correct a mistyped serial.** If it's that of another school's new tablet, that school gets `serial_taken` and can't find the holder. An admin has to retire the first one.
+7. **An admin can accept in a technician's name,** by issuing a new token for that account. `decided_by` then names the technician.
+8. **A student's name in a `device` setting goes to the next school.** An admin set `lockscreen` to `Ann Lee`, and the receiving teacher read it after the transfer. The same text in a `local` setting was erased.
+
+### Tried, with nothing wrong
+- **Two writes at once.** All 496 pairs of 31 writes to the same tablets, seats, slots, students and offers, 3,472 races in all, in a small district and in one of 45,000 tablets. Each time, the statuses and the tablets' places, conditions, seats and students were those of running the two in one order or the other. Times weren't compared. A few deadlocked in Postgres, and were run again by the server.
+- **Upgrades.** The builds of c53c2bd and 9676c3f each left an accepted and a pending transfer, and three copies of this build then started at once. Outcomes, `last_students` and a repeat with an old key were right, and the old builds refused to start again. The data also worked after a dump and a restore.
+- **Database connections cut at random** during 931 offers and acceptances, each retried with its key. Each happened exactly once. Failures got 503, apart from one 500 whose retry worked.
+- **Long histories.** A cart of 30 tablets with 3,240 past assignments each was accepted in 2.0 s, and one of 100 with 1,080 each in 2.4 s. With 150 students sharing each of 200 tablets, paging, `kept_student_ids` and `last_students` had all 150.
+- **A busy day** in a district with 450,000 device licenses and 1.8 million past assignments: 100 teachers lending at once, 16 schools importing, 30 clients filling one cart, and 10 acceptances at once. No request failed or took over 1.3 s. In a small district, acceptances took under 0.8 s while four other schools kept changing the same licenses' seats.
+- **Keys and odd input.** A key used again for another body, path or caller, after a refusal, and after its token was revoked. Settings named `null` or `1.0`, NUL and half a surrogate, repeated JSON fields, the longest readiness page in four-byte characters, and paging through transfers within one school. README.md's example works.

@@ -7,10 +7,12 @@ import time
 from contextlib import contextmanager
 
 ADMIN = "the admin's token for this script"
+PORT = int(os.environ["PORT"])
 
 
-def call(token, method, path, body=None, key=None, refusal=None):
-    connection = http.client.HTTPConnection("127.0.0.1", int(os.environ["PORT"]), timeout=60)
+def send(token, method, path, body=None, key=None, port=PORT):
+    """Returns the reply's status and its body."""
+    connection = http.client.HTTPConnection("127.0.0.1", port, timeout=60)
     headers = {"authorization": f"Bearer {token}", "content-type": "application/json"}
     if key:
         headers["idempotency-key"] = key
@@ -21,7 +23,12 @@ def call(token, method, path, body=None, key=None, refusal=None):
     connection.close()
     if (seconds := time.monotonic() - started) > 0.5:
         print(f"{method} {path}: {seconds:.1f} s, {len(text)} bytes")
-    assert reply.status == refusal if refusal else reply.status < 300, (method, path, reply.status, text)
+    return reply.status, text
+
+
+def call(token, method, path, body=None, refusal=None, **options):
+    status, text = send(token, method, path, body, **options)
+    assert status == refusal if refusal else status < 300, (method, path, status, text)
     return json.loads(text) if text else None
 
 
@@ -57,23 +64,23 @@ class School:
         return self.call("GET", f"/classrooms/{self.room}/readiness")["items"]
 
 
-def wait_until_up(server):
+def wait_until_up(server, port):
     for _ in range(600):
         assert server.poll() is None, "the server exited"
         try:
-            return call(ADMIN, "GET", "/schools")
+            return call(ADMIN, "GET", "/schools", port=port)
         except ConnectionError:
             time.sleep(0.1)
     raise TimeoutError("the server didn't start")
 
 
 @contextmanager
-def running_server(**settings):
-    with open("server.log", "w") as log:
-        environment = {**os.environ, "ADMIN_TOKEN": ADMIN, **settings}
+def running_server(port=PORT, **settings):
+    with open("server.log", "a") as log:
+        environment = {**os.environ, "ADMIN_TOKEN": ADMIN, "PORT": str(port), **settings}
         server = subprocess.Popen([os.environ["PROGRAM"]], env=environment, stderr=log, stdout=log)
     try:
-        wait_until_up(server)
+        wait_until_up(server, port)
         yield
     finally:
         server.terminate()

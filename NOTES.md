@@ -15,6 +15,7 @@ None.
 9. A tablet that didn't arrive never becomes the receiving school's, unless it was that school's already.
 10. `last_students` never names a student who didn't have that tablet, or who has been removed.
 11. A tablet shows a caller the same `last_students` in a list as it does by itself.
+12. A tablet that stops working while students have it lists exactly those students, to those who may see them, whatever else was being sent at that moment.
 
 ## Other rules
 - A tablet is in at most one pending transfer, and can't be retired or marked missing during it. It may be damaged or repaired. A cart that's on offer takes no more tablets.
@@ -35,6 +36,8 @@ None.
 - Several students may share a tablet, and a student may have several. Both have to be at the same school.
 - A student who changes classrooms keeps their tablets, but no longer counts toward their readiness in the old classroom. A student can't change schools: the new school adds them afresh.
 - A tablet's assignments are listed oldest first, and have no id, since that would count the hidden ones.
+- Their starts and ends are in the order in which they took effect, and two ends are equal only if one request made both. Each is the database's time, or a microsecond after the tablet's last if that's later. Times that an earlier build saved are left as they are, and may be out of order.
+- By rule 4, a new time never depends on a sealed one. So if the database's clock is set back to before a tablet changed schools, an admin can see the two schools' assignments out of order, in `last_students` too.
 - Removing a student erases their assignments. Retiring a tablet frees its slot and seats, and erases its own licenses, its assignments and its lines in past transfers.
 - A classroom has at most one teacher, who sees only the students that have a tablet now. Setting the teacher with no `teacher_id` leaves it with none.
 - Teachers can read every setting of their tablets, so settings aren't a place for secrets.

@@ -21,7 +21,7 @@ In `GET /tablets` and `GET /tablets/:id`, technicians and admins get `last_stude
 NOTES.md has the finer rules.
 
 ## Running it
-`stet build` writes the server to tmp/main. It takes these settings, and creates its tables at the start. Several copies can share a database. Stop any that are from before tablets had conditions when you upgrade, since those would call a damaged tablet ready. They won't start again afterward.
+`stet build` writes the server to tmp/main. It takes these settings, and creates its tables at the start. Several copies can share a database. Stop any that are from before tablets had conditions when you upgrade, since those would call a damaged tablet ready. They won't start again afterward. Any other older copy keeps its faults, such as saving times out of order, until it's stopped.
 
 | Setting | |
 |-|-|
@@ -119,7 +119,7 @@ Every route needs a bearer token, apart from `GET /healthz`. A cart has up to 10
   - All that it lacks is listed, and nothing else. It lacks repair exactly when it's damaged.
   - A setting counts if the tablet has it or inherits it. What another tablet has never counts.
 - Each setting comes from the last layer that has it. (src/layers.stet)
-- In `last_students`, a damaged or missing tablet lists exactly the assignments that were found for it, and never another tablet's. A working one has no list. Finding those that ended last is only tested, and can go wrong if a student hands the tablet back just as it stops working (see REVIEWS.md). (src/tablets.stet)
+- In `last_students`, a damaged or missing tablet lists exactly the assignments that were found for it, and never another tablet's. A working one has no list. Finding those that ended last is only tested. (src/tablets.stet)
 - The check before an acceptance refuses a transfer that isn't pending, or isn't to the technician's own school. That it allows the rest is only tested. (src/access_transfers.stet)
 
 **Checked by the database at every commit,** whichever route writes (src/database.stet):
@@ -140,6 +140,7 @@ The last two don't stop plain SQL from inserting a new tablet, or a new line wit
 - Names, which slot each arriving tablet gets, which students keep a tablet within a school, that device settings go along, and that all that arrives in a transfer within a school moves. A plain model checks these, and the licenses, settings, conditions and readiness, after each step of generated transfers that have other changes between offer and acceptance. (src/model.tests, src/walks.tests)
 - Changing a tablet's condition, and that older data shows working tablets that arrived. (src/conditions.tests, src/upgrade.tests)
 - Which assignments ended last, their order, that a removed student isn't named, that a list and a single tablet find the same ones, and that teachers aren't told. The model checks all but the last. (src/last_students.tests)
+- That a tablet's starts and ends are in the order of their requests, so that one which stops working lists those who had it. Generated requests try that with the clock set back, and two real servers race hand-backs against damage and check-ins. (src/history.tests, test/handing_back.py)
 - That a transfer is all or nothing under races, crashes and retries. (src/races.tests)
 - The built server, at the limits above. (test/largest.py)
 - That pages and whole-cart requests don't fetch long settings, spare licenses, students or past assignments that their replies have no use for. An acceptance does read a missing tablet's licenses, to release them. (test/reading.py)

@@ -144,11 +144,11 @@ pub fn incoming_seats(offer: Incoming) -> Editable<Seats> {
 }
 
 pub fn end_assignments(offer: Incoming, tablet_ids: [Int]) -> sql.Statement {
-  """
-    update {Assignments.rows()} set ended_at = now()
-    where ended_at is null
-      and tablet_id in (select tablet.id from {offer.tablets()} where tablet.id = any({tablet_ids}))
-    """
+  end_together(
+    Assignments.rows().where(
+      "tablet_id in (select tablet.id from {offer.tablets()} where tablet.id = any({tablet_ids}))"
+    )
+  )
 }
 
 // These stay at the sending school. They're no longer on offer, so the other statements skip them.
@@ -162,7 +162,9 @@ pub fn leave_missing(offer: Incoming, tablet_ids: [Int]) -> sql.Statement {
 
 pub fn seal_assignments(offer: Incoming) -> sql.Statement {
   """
-    update {Assignments.rows()} set ended_at = coalesce(ended_at, now()), is_sealed = true
+    update {Assignments.rows()}
+    set is_sealed = true, ended_at = coalesce(
+      ended_at, (select next.at from {next_times()} next where next.tablet_id = assignment.tablet_id))
     where not is_sealed and tablet_id in (select tablet.id from {offer.tablets()})
     """
 }

@@ -256,11 +256,6 @@ fn carry_out(manager: Manager, edit tx: Tx, incoming: Incoming, arrival: Arrival
   }
 
   // From here on, they're the technician's own tablets.
-  tx.execute("""
-    update {access.open_assignments(manager.user)} set ended_at = now()
-    where tablet_id = any({arrival.tablets.map(tablet => tablet.id.value)})
-      and student_id not in (
-        select student.id from {access.students(manager.user)}
-        where student.classroom_id = {arrival.classroom_id})
-    """)
+  arrived_ids = arrival.tablets.map(tablet => tablet.id.value)
+  tx.execute(access.end_assignments_outside(manager.user, arrived_ids, arrival.classroom_id))
 }

@@ -349,5 +349,13 @@ pub Migrations is db.Schema {
         where outcome is null and transfer_id in (select id from transfer where status = 'accepted')
         """,
     ),
+    // So that finding a tablet's latest start or end doesn't read all of its history.
+    db.step(
+      "index_assignment_by_time",
+      """
+        create index concurrently if not exists assignment_by_time
+        on assignment (tablet_id, greatest(started_at, ended_at)) where not is_sealed
+        """,
+    ),
   ]
 }

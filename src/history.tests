@@ -4,8 +4,8 @@ import json { Json }
 import keys
 import server/scenarios { TestClient }
 import ./district {
-  Site, add_cart, add_classroom, add_site, add_student, add_tablet, admin, check_in, created, mark,
-  offer_cart, test_keys, with_server,
+  Site, add_cart, add_classroom, add_site, add_student, add_tablet, admin, check_in, created, lend,
+  mark, offer_cart, test_keys, with_server,
 }
 import ./inspection { Condition }
 
@@ -110,5 +110,20 @@ test "a tablet's starts and ends are in the order of their requests, whatever th
 
     scenarios.move_clock(-1m)
     expect_in_order(tablet, () => send_cart(cart, tablet, maple, maple.classroom, found_at_last))
+  })
+}
+
+test "a new school's times don't follow on from those that it mustn't see" {
+  with_server(() => {
+    (lincoln, maple) = (add_site("LIN"), add_site("MAP"))
+    cart = add_cart(lincoln.classroom, 1)
+    (tablet, di) = (add_tablet(cart, "A"), add_student(maple.classroom, "Di"))
+    lend(tablet, add_student(lincoln.classroom, "Ann"))
+    send_cart(cart, tablet, maple, maple.classroom, :working)
+    sealed_at = history(admin(), tablet)[0].ended_at else panic("it ended as the tablet left")
+
+    scenarios.move_clock(-1h)
+    lend(tablet, di)
+    expect history(maple.technician, tablet)[0].started_at < sealed_at - 59m
   })
 }

@@ -87,15 +87,9 @@ fn assign(user: User, edit tx: Tx, id: Int, student_id: Int) {
   student = find(user, edit tx, student_id)
   tablet.check_working()
   check_same_school(student, tablet.school_id)
-  tx.execute("""
-    insert into {access.open_assignments(user)} (tablet_id, student_id, school_id)
-    values ({id}, {student_id}, {tablet.school_id}) on conflict do nothing
-    """)
+  tx.execute(access.start_assignment(user, id, student_id, tablet.school_id))
 }
 
 fn unassign(user: User, edit tx: Tx, id: Int, student_id: Int) {
-  tx.must_change("""
-    update {access.open_assignments(user)} set ended_at = now()
-    where tablet_id = {id} and student_id = {student_id}
-    """)
+  tx.must_change(access.end_assignment(user, id, student_id))
 }

@@ -1,8 +1,9 @@
 // Query parameters that a route doesn't take.
 import keys
 import server/scenarios { Reply, anonymous }
+import server/test_db
 import ./district {
-  check_in, created, ids_at, offer_cart, test_keys, users_of, with_id, with_server,
+  admin, check_in, created, ids_at, offer_cart, test_keys, users_of, with_id, with_server,
 }
 import ./lincoln { Start, outcomes, set_up }
 
@@ -42,5 +43,94 @@ test "a read is refused for a parameter that's misspelled, or is another route's
     expect ids_at(tom.get("{filtered}&after={page.text_at("next")}"), "items") == [b]
     expect anonymous().get("/tablets?classroom_id=1").status() == 401
     expect anonymous().get("/healthz?x=1").status() == 200
+  })
+}
+
+// Returns the method and the path of each route, including any that's added later, with `id` for
+// each id.
+fn routes(id: Str) -> List<(Text, Text)> {
+  scenarios.served_routes()
+    .filter(((_, pattern)) => pattern != "/healthz")
+    .map(((method, pattern)) => (method, scenarios.fill_in_path(pattern, [id])[0]))
+}
+
+// "!" isn't a value of any parameter, so a route that reads one has to refuse it too.
+test "no route ignores a parameter, whichever other route takes it" {
+  with_server(() => {
+    Start { lincoln, maple, cart, .. } = set_up()
+    _ = created(offer_cart(lincoln.technician, cart, maple.id))
+    names = [
+      "after", "limit", "classroom_id", "cart_id", "serial", "condition", "status", "damaged_ids",
+      "missing_ids", "id",
+    ]
+    for (method, path) in routes("1") {
+      client = if path.ends_with("/preview") { maple.technician } else { admin() }
+      for name in names {
+        expect is_refused_for(name, client.call(method, "{path}?{name}=!", ""))
+      }
+    }
+  })
+}
+
+test "every route refuses an unknown parameter after a bad token, and before it looks at any row" {
+  with_server(() => {
+    Start { lincoln, maple, cart, .. } = set_up()
+    _ = created(offer_cart(lincoln.technician, cart, maple.id))
+    before = test_db.read_rows()
+
+    // The first id is always Lincoln's, and nothing has the second.
+    for (method, path) in routes("1") + routes("99") {
+      for client in [admin(), maple.technician, lincoln.teacher] {
+        expect client.call(method, "{path}?x=1", "").body
+          == `{"error":"x: isn't a parameter of this route","code":"unknown_name","field":"x"}`
+      }
+
+      for stranger in [
+        anonymous(),
+        anonymous().with_header("authorization", "Bearer {"0".repeat(43)}"),
+      ] {
+        expect stranger.call(method, "{path}?x=1", "").status() == 401
+      }
+    }
+
+    expect test_db.read_rows() == before
+  })
+}
+
+test "a parameter is refused however it's written, and wherever it comes" {
+  with_server(() => {
+    for (query, name) in [
+      ("x", "x"),
+      ("x=", "x"),
+      ("limit=1&x=1", "x"),
+      ("&x=1&limit=1", "x"),
+      ("%78=1", "x"),
+      ("Limit=1", "Limit"),
+      ("limit%20=1", "limit "),
+      ("limit%5B%5D=1", "limit[]"),
+      ("?limit=1", "?limit"),
+      ("=1", ""),
+    ] {
+      expect is_refused_for(name, admin().get("/schools?{query}"))
+      expect admin().call("HEAD", "/schools?{query}", "").status() == 400
+    }
+  })
+}
+
+test "each route still takes its own parameters" {
+  with_server(() => {
+    _ = set_up()
+    for target in [
+      "/schools?", "/accounts?", "/apps?", "/classrooms?", "/licenses?", "/tablets/2/students?",
+      "/classrooms/1/readiness?", "/carts?classroom_id=1&", "/students?classroom_id=1&",
+      "/tablets?cart_id=1&serial=A&condition=working&", "/transfers?status=pending&",
+    ] {
+      for method in ["GET", "HEAD"] {
+        expect admin().call(method, "{target}limit=1&after=", "").status() == 200
+      }
+    }
+
+    expect admin().get("/apps?%6cimit=1&").int_at("items.size") == 1
+    expect admin().get("/settings?").status() == 200
   })
 }

@@ -16,6 +16,7 @@ None.
 10. `last_students` never names a student who didn't have that tablet, or who has been removed.
 11. A tablet shows a caller the same `last_students` in a list as it does by itself.
 12. A tablet that stops working while students have it lists exactly those students, to those who may see them, whatever else was being sent at that moment.
+13. No request succeeds with one of its query parameters ignored, apart from `GET /healthz`.
 
 ## Other rules
 - A tablet is in at most one pending transfer, and can't be retired or marked missing during it. It may be damaged or repaired. A cart that's on offer takes no more tablets.
@@ -43,6 +44,8 @@ None.
 - Teachers can read every setting of their tablets, so settings aren't a place for secrets.
 - Serial numbers are stored in capitals and are unique in the district, so a school can learn that one is registered elsewhere.
 - A school's code, a classroom's code, a cart's size and an account's role and school never change.
+- The 400 for a query parameter that a route doesn't take comes after a 401, and ahead of a 403 for the caller's role or a 404 for an id. If there are several, it names the first.
+- An empty value for a filter, `after` or a preview's parameter means that there's none, so `?cart_id=` lists every cart's tablets.
 
 ### A tablet's condition
 - A tablet that stops working frees its school's and the district's seats, and its students' assignments end. It keeps its device licenses, its own settings and its history.

@@ -57,7 +57,7 @@ Once it says that it's listening, move a cart from Lincoln to Maple:
 The tablet is now `MAP-204-C1-01`, has one of Maple's seats for Math, and lacks only a student.
 
 ## Routes
-An *admin* reaches the whole district, a *technician* one school, and a *teacher* their own classrooms. A *manager* is an admin or a technician. What's out of reach gets 404, and a refusal gets 409 with a `code`. Lists take `limit` and `after`, and return `items` and `next`. A write that's sent again within a day, with the same `idempotency-key` header, isn't done twice, apart from issuing a token. If its first reply was over 1 MiB, or showed the name of a tablet that has since been retired, the repeat gets 409 `already_done`.
+An *admin* reaches the whole district, a *technician* one school, and a *teacher* their own classrooms. A *manager* is an admin or a technician. What's out of reach gets 404, and a refusal gets 409 with a `code`. Lists take `limit` and `after`, and return `items` and `next`, apart from a tablet's licenses, which all come at once. A body's field or a query's parameter that a route doesn't take gets 400 `unknown_name`, with its name in `field`. No write takes a query. A write that's sent again within a day, with the same `idempotency-key` header, isn't done twice, apart from issuing a token. If its first reply was over 1 MiB, or showed the name of a tablet that has since been retired, the repeat gets 409 `already_done`.
 
 | Route | Who | Body, or query |
 |-|-|-|
@@ -73,7 +73,8 @@ An *admin* reaches the whole district, a *technician* one school, and a *teacher
 | `GET /classrooms/:id/readiness` | anyone | |
 | `GET /carts`, `/students` | anyone | `?classroom_id=` |
 | `POST /carts` | manager | `classroom_id`, `slots` |
-| `GET /tablets`, `/tablets/:id` | anyone | `?cart_id=`, `?serial=`, `?condition=` |
+| `GET /tablets` | anyone | `?cart_id=`, `?serial=`, `?condition=` |
+| `GET /tablets/:id` | anyone | |
 | `POST /tablets` | manager | `serial`, `cart_id`, and optionally `slot` |
 | `PUT /tablets/:id/condition` | manager, or teacher for `damaged` | `condition`, and `cart_id` for a missing tablet that's been found |
 | `DELETE /tablets/:id` | admin | |
@@ -89,10 +90,11 @@ An *admin* reaches the whole district, a *technician* one school, and a *teacher
 | `GET /settings`, `/schools/:id/settings`, `/classrooms/:id/settings` | anyone | |
 | `PUT /schools/:id/settings`, `/classrooms/:id/settings`, `/tablets/:id/settings/local` | manager | `settings`, an object of texts that replaces the layer |
 | `PUT /settings`, `/tablets/:id/settings/device` | admin | the same |
-| `GET /transfers`, `/transfers/:id` | manager | `?status=` |
+| `GET /transfers` | manager | `?status=` |
+| `GET /transfers/:id` | manager | |
 | `POST /transfers` | sending manager | `to_school_id`, and `cart_id` or `tablet_ids` |
 | `POST /transfers/:id/cancel` | sending manager | |
-| `POST /transfers/:id/accept`, `GET /transfers/:id/preview` | receiving technician | `classroom_id` for a whole cart, or `cart_id` for loose tablets. Optionally `damaged_ids` and `missing_ids`, which a preview takes with commas between the ids |
+| `POST /transfers/:id/accept`, `GET /transfers/:id/preview` | receiving technician | `classroom_id` for a whole cart, or `cart_id` for loose tablets. Optionally `damaged_ids` and `missing_ids`, which an acceptance takes in its body, and a preview in its query with commas between the ids |
 | `POST /transfers/:id/decline` | receiving technician | |
 
 Every route needs a bearer token, apart from `GET /healthz`. A cart has up to 100 slots, a transfer up to 100 tablets, a classroom up to 200 apps, and a layer up to 100 settings.
@@ -141,6 +143,7 @@ The last two don't stop plain SQL from inserting a new tablet, or a new line wit
 - Changing a tablet's condition, and that older data shows working tablets that arrived. (src/conditions.tests, src/upgrade.tests)
 - Which assignments ended last, their order, that a removed student isn't named, that a list and a single tablet find the same ones, and that teachers aren't told. The model checks all but the last. (src/last_students.tests)
 - That a tablet's starts and ends are in the order of their requests, so that one which stops working lists those who had it. Generated requests try that with the clock set back, and two real servers race hand-backs against damage and check-ins. (src/history.tests, test/handing_back.py)
+- That every route either reads a query parameter or refuses it, and that the refusal changes nothing and is the same whatever ids are in the path. (src/queries.tests)
 - That a transfer is all or nothing under races, crashes and retries. (src/races.tests)
 - The built server, at the limits above. (test/largest.py)
 - That pages and whole-cart requests don't fetch long settings, spare licenses, students or past assignments that their replies have no use for. An acceptance does read a missing tablet's licenses, to release them. (test/reading.py)

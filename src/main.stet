@@ -20,6 +20,7 @@ import ./configuration
 import ./database
 import ./licenses
 import ./provisioning
+import ./queries
 import ./readiness
 import ./schools
 import ./students
@@ -75,6 +76,7 @@ pub fn main() {
         request => access.sign_in(request, admin_token),
         http.json_errors,
         add_routes,
+        order: queries.Strict {},
       )
     }
   })

@@ -59,13 +59,11 @@ test "no route ignores a parameter, whichever other route takes it" {
   with_server(() => {
     Start { lincoln, maple, cart, .. } = set_up()
     _ = created(offer_cart(lincoln.technician, cart, maple.id))
-    names = [
-      "after", "limit", "classroom_id", "cart_id", "serial", "condition", "status", "damaged_ids",
-      "missing_ids", "id",
-    ]
+    names = Set.of(scenarios.served_routes().flat_map(((_, pattern)) => parameters_of(pattern)))
+    expect names.has("missing_ids")
     for (method, path) in routes("1") {
       client = if path.ends_with("/preview") { maple.technician } else { admin() }
-      for name in names {
+      for name in names.keys() + ["id"] {
         expect is_refused_for(name, client.call(method, "{path}?{name}=!", ""))
       }
     }

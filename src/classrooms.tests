@@ -2,7 +2,8 @@ import json
 import keys
 import server/scenarios
 import ./district {
-  add_app, add_classroom, add_site, admin, refusal, set_apps, test_keys, with_server,
+  add_app, add_cart, add_classroom, add_site, add_tablet, admin, refusal, set_apps, test_keys,
+  with_server,
 }
 
 with scenarios, Keys, keys.KeyChecks = test_keys()
@@ -47,5 +48,48 @@ test "a classroom's apps are replaced as a whole, and come from the catalog" {
     expect lincoln.technician.put(path, `{"app_ids":[99]}`).status() == 404
     expect add_site("MAP").technician.put(path, `{"app_ids":[]}`).status() == 404
     expect lincoln.teacher.get(path).json_at("apps") == `[{"id":2,"name":"Art"}]`
+  })
+}
+
+test "a classroom keeps its other needs when just its apps are sent" {
+  with_server(() => {
+    (lincoln, _) = (add_site("LIN"), add_app("Math"))
+    (tom, room) = (lincoln.technician, "/classrooms/{lincoln.classroom}")
+    _ = add_tablet(add_cart(lincoln.classroom, 1), "A")
+    expect tom.get("{room}/needs").body == `{"apps":[],"settings":[],"student":false}`
+
+    for (body, lacks) in [
+      (
+        `{"app_ids":[],"settings":["wifi"],"student":true}`,
+        `"apps":[],"settings":["wifi"],"student":true`,
+      ),
+      (`{"app_ids":[1]}`, `"apps":[{"id":1,"name":"Math"}],"settings":["wifi"],"student":true`),
+      (`{"app_ids":[],"student":false}`, `"apps":[],"settings":["wifi"],"student":false`),
+      (`{"app_ids":[],"settings":[]}`, `"apps":[],"settings":[],"student":false`),
+    ] {
+      expect tom.put("{room}/needs", body).status() == 204
+      expect lincoln.teacher.get("{room}/readiness").json_at("items.0.lacks")
+        == "\{{lacks},\"repair\":false}"
+    }
+
+    expect lincoln.teacher.get("{room}/readiness").json_at("items.0.is_ready") == "true"
+  })
+}
+
+test "a classroom's needs have to have app_ids, and no null" {
+  with_server(() => {
+    (path, needs) =
+      ("/classrooms/{add_site("LIN").classroom}/needs", `"settings":["wifi"],"student":true}`)
+    expect admin().put(path, `{"app_ids":[],` + needs).status() == 204
+    for body in [
+      `{"student":false}`,
+      `{"app_ids":null}`,
+      `{"app_ids":[],"settings":null}`,
+      `{"app_ids":[],"student":null}`,
+    ] {
+      expect admin().put(path, body).status() == 400
+    }
+
+    expect admin().get(path).body == `{"apps":[],` + needs
   })
 }

@@ -42,7 +42,7 @@ fn shared_license(app: Int, owner: Int) -> Int { (app - 1) * 3 + owner }
 
 data License { buyer: Buyer, purchased: Int }
 data Use { student: Int, ended_in: Int? = none }  // It's the number of the step that ended it.
-data Room { apps: Set<Int>, keys: Set<Int> = Set(), needs_student: Bool = false }
+data Room { apps: Set<Int> = Set(), keys: Set<Int> = Set(), needs_student: Bool = false }
 
 // A layer of settings, and whose it is.
 pub type Layer = district | school(School) | classroom(Id) | local(Which) | device(Which)
@@ -158,7 +158,7 @@ pub type Step =
   | move_student(student: Id, room: Id)
   | replace_student(student: Id)
   | configure(layer: Layer, keys: Ids)
-  | set_needs(room: Id, apps: Ids, keys: Ids, student: Bool)
+  | set_needs(room: Id, apps: Ids, keys: Ids?, student: Bool?)
 
 // Takes the step in the model and on the server, and expects both to allow it or both to refuse.
 fn Model.take_step(edit self, step: Step) {
@@ -189,8 +189,7 @@ fn Model.take_step(edit self, step: Step) {
     :move_student(student, room) => @move_student(student, room)
     :replace_student(student) => @replace_student(student)
     :configure(layer, chosen) => @configure(layer, chosen)
-    :set_needs(room, apps, chosen, student) =>
-      @set_needs(room, Room { apps: Set.of(apps), keys: Set.of(chosen), needs_student: student })
+    :set_needs(room, apps, chosen, student) => @set_needs(room, apps, chosen, student)
   }
 }
 
@@ -561,13 +560,19 @@ fn Model.missing_keys(self, tablet: Which) -> List<Text> {
     .map(key => "k{key}")
 }
 
-fn Model.set_needs(edit self, id: Int, take room: Room) {
-  body = json.object()
-    .put("app_ids", room.apps.keys())
-    .put("settings", room.keys.keys().sorted().map(key => "k{key}"))
-    .put("student", room.needs_student)
-  expect @technician(school_of(id)).put("/classrooms/{id}/needs", body.finish()).status() == 204
-  @rooms[id] = room
+// A none is left out of the request.
+data SentNeeds is Json { app_ids: List<Int>, settings: List<Text>?, student: Bool? }
+
+fn key_names(chosen: [Id]) -> List<Text> { chosen.sorted().map(key => "k{key}") }
+
+fn Model.set_needs(edit self, id: Int, apps: [Int], chosen: Ids?, student: Bool?) {
+  sent = SentNeeds { app_ids: apps, settings: chosen.map(each => key_names(each)), student }
+  expect @technician(school_of(id)).put("/classrooms/{id}/needs", json.encode(sent)).status() == 204
+
+  edit room = @rooms.get_or_insert(id, Room {})
+  room.apps = Set.of(apps)
+  if chosen is some(listed) { room.keys = Set.of(listed) }
+  if student is some(is_needed) { room.needs_student = is_needed }
 }
 
 // ## Comparing
@@ -687,8 +692,7 @@ fn set_up() -> Model {
   }
 
   for room in ids {
-    apps = Set.of(ids.filter(app => app != room))
-    model.set_needs(room, Room { apps, keys: Set.of([1]), needs_student: true })
+    model.set_needs(room, ids.filter(app => app != room), [1], true)
     model.room_of_cart[add_cart(room, cart_size)] = room
     model.enroll(room, room)
   }
@@ -787,4 +791,9 @@ test "who last had a tablet turns on moves within and between schools, and on re
     ],
     min_acceptances: 3,
   )
+}
+
+test "a room's needs are left out, cleared or replaced in every combination" {
+  choices: List<Ids?> = [none, [], [2]]
+  play([:set_needs(1, [], each(choices), each(none, false, true)), :set_needs(1, [1], none, none)])
 }

@@ -24,6 +24,12 @@ fn layer(edit rng: Rng) -> Layer {
   }
 }
 
+fn set_needs(edit rng: Rng) -> Step {
+  chosen: Ids? = if rng.chance(0.7) { some_ids(edit rng) } else { none }
+  student: Bool? = if rng.chance(0.7) { rng.chance(0.5) } else { none }
+  :set_needs(id(edit rng), some_ids(edit rng), chosen, student)
+}
+
 // Returns a step that isn't part of a transfer.
 fn change(edit rng: Rng) -> Step {
   match rng.below(16) {
@@ -36,7 +42,7 @@ fn change(edit rng: Rng) -> Step {
     7..=9 => :lend(which(edit rng), id(edit rng))
     10 => :hand_in(which(edit rng), id(edit rng))
     11 => :move_student(id(edit rng), id(edit rng))
-    12 => :set_needs(id(edit rng), some_ids(edit rng), some_ids(edit rng), rng.chance(0.5))
+    12 => set_needs(edit rng)
     13 => :replace(which(edit rng), id(edit rng))
     else => :configure(layer(edit rng), some_ids(edit rng))
   }

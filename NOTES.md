@@ -17,6 +17,7 @@ None.
 11. A tablet shows a caller the same `last_students` in a list as it does by itself.
 12. A tablet that stops working while students have it lists exactly those students, to those who may see them, whatever else was being sent at that moment.
 13. No request succeeds with one of its query parameters ignored, apart from `GET /healthz`.
+14. A classroom loses a need only by a request that sends that field.
 
 ## Other rules
 - A tablet is in at most one pending transfer, and can't be retired or marked missing during it. It may be damaged or repaired. A cart that's on offer takes no more tablets.

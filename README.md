@@ -69,7 +69,7 @@ An *admin* reaches the whole district, a *technician* one school, and a *teacher
 | `POST`, `DELETE /accounts/:id/token` | admin | |
 | `POST /classrooms` | manager | `school_id`, `code` |
 | `PUT /classrooms/:id/teacher` | manager | `teacher_id` |
-| `GET`, `PUT /classrooms/:id/needs` | anyone, manager | `app_ids`, and optionally `settings` (keys that must have a value) and `student` (whether each tablet needs one) |
+| `GET`, `PUT /classrooms/:id/needs` | anyone, manager | `app_ids`, and optionally `settings` (keys that must have a value) and `student` (whether each tablet needs one). One that's left out stays as it was, `[]` or `false` clears it, and null gets 400. A new classroom needs nothing |
 | `GET /classrooms/:id/readiness` | anyone | |
 | `GET /carts`, `/students` | anyone | `?classroom_id=` |
 | `POST /carts` | manager | `classroom_id`, `slots` |
@@ -139,7 +139,7 @@ The last two don't stop plain SQL from inserting a new tablet, or a new line wit
 
 **Only tested:**
 - Who may see and change what. Every route is tried in two worlds, to see that a school can't tell whether students used a tablet before it arrived, how many or who, even if the tablet has come back to it. Another two differ in which app another school has bought. How long a reply takes isn't compared. (src/access.tests)
-- Names, which slot each arriving tablet gets, which students keep a tablet within a school, that device settings go along, and that all that arrives in a transfer within a school moves. A plain model checks these, and the licenses, settings, conditions and readiness, after each step of generated transfers that have other changes between offer and acceptance. (src/model.tests, src/walks.tests)
+- Names, which slot each arriving tablet gets, which students keep a tablet within a school, that device settings go along, and that all that arrives in a transfer within a school moves. A plain model checks these, and the licenses, settings, conditions, classrooms' needs and readiness, after each step of generated transfers that have other changes between offer and acceptance. (src/model.tests, src/walks.tests)
 - Changing a tablet's condition, and that older data shows working tablets that arrived. (src/conditions.tests, src/upgrade.tests)
 - Which assignments ended last, their order, that a removed student isn't named, that a list and a single tablet find the same ones, and that teachers aren't told. The model checks all but the last. (src/last_students.tests)
 - That a tablet's starts and ends are in the order of their requests, so that one which stops working lists those who had it. Generated requests try that with the clock set back, and two real servers race hand-backs against damage and check-ins. (src/history.tests, test/handing_back.py)

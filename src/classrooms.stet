@@ -78,16 +78,22 @@ pub fn needs(user: User, edit tx: Tx, id: Int) -> Needs {
 
 type AppIds = List<Int> where it.size <= 200
 type SettingKeys = List<Key> where it.size <= 100
-data NewNeeds is Json { app_ids: AppIds, settings: SettingKeys = [], student: Bool = false }
+
+// A need that's left out stays as it was.
+data NewNeeds { app_ids: AppIds, settings: SettingKeys?, student: Bool? }
+NewNeeds is Json { null_is_none = false }
+
 data NeededApp is Row { classroom_id: Int, app_id: Int }
 
 fn set_needs(manager: Manager, edit tx: Tx, id: Int, new: NewNeeds) {
   _ = find(manager.user, edit tx, id)
   apps.check_exist(edit tx, new.app_ids)
 
+  current = error.found(tx.find<OtherNeeds>(access.classrooms(manager.user), id))
+  keys = Set.of(new.settings else current.needed_settings).keys()
   tx.must_change("""
     update {access.managed_classrooms(manager)}
-    set needed_settings = {Set.of(new.settings).keys()}::text[], needs_student = {new.student}
+    set needed_settings = {keys}::text[], needs_student = {new.student else current.needs_student}
     where id = {id}
     """)
 

@@ -231,3 +231,16 @@ fn summary(tablet: Int) -> Text {
   name = admin().get("/tablets/{tablet}").text_at("name")
   "{name} {held(tablet)} {users_of(admin(), tablet).join(", ")}"
 }
+
+test "a classroom's settings and its student are both needed, if they're sent apart at once" {
+  with_server(() => {
+    path = "/classrooms/{add_site("LIN").classroom}/needs"
+    bodies = [
+      `{"app_ids":[],"settings":["wifi"]}`,
+      `{"app_ids":[],"student":true}`,
+      `{"app_ids":[]}`,
+    ]
+    expect tasks.map_index(3, i => admin().put(path, bodies[i]).status()) == [204, 204, 204]
+    expect admin().get(path).body == `{"apps":[],"settings":["wifi"],"student":true}`
+  })
+}

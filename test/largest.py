@@ -1,8 +1,9 @@
 #!/usr/bin/env python3
 """Runs the built server: the largest transfer, check-in and page that its limits allow, and a busy summer day."""
+import time
 from concurrent.futures import ThreadPoolExecutor
 
-from harness import ADMIN, School, add, call, running_server
+from harness import ADMIN, School, add, call, running_server, send
 
 SLOTS, APPS, SETTINGS = 100, 200, 100
 
@@ -103,9 +104,23 @@ def busy_day(apps):
     assert all(len(school.readiness()) == 30 for school in schools)
 
 
+def healthy_rush(apps):
+    """Twenty carts are accepted at once, which takes every connection that a transaction may have."""
+    fir, yew = School("FIR", [], 0), School("YEW", apps, 20 * 30)
+    offers = [fir.offer(yew, cart_id=fir.add_full_cart(30)[0]) for _ in range(20)]
+    with ThreadPoolExecutor(len(offers)) as pool:
+        body = {"classroom_id": yew.room}
+        accepts = [pool.submit(yew.call, "POST", f"/transfers/{offer}/accept", body) for offer in offers]
+        while not all(each.done() for each in accepts):
+            assert send("", "GET", "/healthz") == (200, b"ok")
+            time.sleep(0.1)
+    assert all(len(each.result()["tablets"]) == 30 for each in accepts)
+
+
 with running_server():
     catalog = [add("/apps", name=f"{i:0200}") for i in range(APPS)]
     largest_transfer(catalog)
     busy_day(catalog[:10])
     largest_check_in([add("/apps", name=f"Shared {i}") for i in range(APPS)])
     largest_page()
+    healthy_rush(catalog[:40])

@@ -97,7 +97,9 @@ An *admin* reaches the whole district, a *technician* one school, and a *teacher
 | `POST /transfers/:id/accept`, `GET /transfers/:id/preview` | receiving technician | `classroom_id` for a whole cart, or `cart_id` for loose tablets. Optionally `damaged_ids` and `missing_ids`, which an acceptance takes in its body, and a preview in its query with commas between the ids |
 | `POST /transfers/:id/decline` | receiving technician | |
 
-Every route needs a bearer token, apart from `GET /healthz`. A cart has up to 100 slots, a transfer up to 100 tablets, a classroom up to 200 apps, and a layer up to 100 settings.
+Every route needs a bearer token, apart from `GET /healthz`. That ignores its query, and gives 200 and `ok`, or 503 once the database hasn't answered for 10 seconds. It's 200 again within 15 seconds of the database's return. Each copy of the server asks every 2 seconds, on one connection beyond its pool of 16.
+
+A cart has up to 100 slots, a transfer up to 100 tablets, a classroom up to 200 apps, and a layer up to 100 settings.
 
 ## What's proved, checked and tested
 **Proved,** of the functions that decide. Calling them with the right facts, and saving their answers, is only tested. That includes all of the SQL, which tablets are planned for and which of those count as working, counting a license's free seats, and putting each layer of settings in its place.
@@ -144,6 +146,7 @@ The last two don't stop plain SQL from inserting a new tablet, or a new line wit
 - Which assignments ended last, their order, that a removed student isn't named, that a list and a single tablet find the same ones, and that teachers aren't told. The model checks all but the last. (src/last_students.tests)
 - That a tablet's starts and ends are in the order of their requests, so that one which stops working lists those who had it. Generated requests try that with the clock set back, and two real servers race hand-backs against damage and check-ins. (src/history.tests, test/handing_back.py)
 - That every route either reads a query parameter or refuses it, and that the refusal changes nothing and is the same whatever ids are in the path. (src/queries.tests)
+- That the health check follows the database through generated outages and failovers, and stays at 200 while 20 carts are accepted at once. (src/health.tests, test/largest.py)
 - That a transfer is all or nothing under races, crashes and retries. (src/races.tests)
 - The built server, at the limits above. (test/largest.py)
 - That pages and whole-cart requests don't fetch long settings, spare licenses, students or past assignments that their replies have no use for. An acceptance does read a missing tablet's licenses, to release them. (test/reading.py)

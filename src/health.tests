@@ -12,7 +12,7 @@ fn health() -> Text {
 const up = "200 ok"
 
 // It says nothing of the database.
-const down = `503 {"error":"service unavailable"}`
+const down = `503 {"error":"it can't be done now"}`
 
 test "the health check fails while the database refuses connections or is silent" {
   with_server(() => {

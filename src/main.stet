@@ -18,6 +18,7 @@ import ./classrooms
 import ./conditions
 import ./configuration
 import ./database
+import ./health
 import ./licenses
 import ./provisioning
 import ./queries
@@ -42,7 +43,7 @@ fn add_routes(edit router: http.Router<Text>) {
   readiness.add_routes(edit router)
   transfers.add_routes(edit router)
   arrivals.add_routes(edit router)
-  router.health("/healthz", () => true)
+  health.add_routes(edit router)
 }
 
 // HOSTS lists the names that the server answers to, and DATABASE_URL names the database.
@@ -67,17 +68,19 @@ pub fn main() {
 
   // Up to four cores serve requests. They share what's created above, and the database's
   // connections. Each has its own copy of anything that's created inside this call.
-  cores.each(config.core_count(port), _ => {
-    with Db = opened {
-      http.serve(
-        host,
-        port,
-        http_config,
-        request => access.sign_in(request, admin_token),
-        http.json_errors,
-        add_routes,
-        order: queries.Strict {},
-      )
-    }
-  })
+  with health.Pulse = health.LastAnswer() {
+    cores.each(config.core_count(port), _ => {
+      with Db = opened {
+        http.serve(
+          host,
+          port,
+          http_config,
+          request => access.sign_in(request, admin_token),
+          http.json_errors,
+          add_routes,
+          order: queries.Strict {},
+        )
+      }
+    })
+  }
 }

@@ -99,6 +99,8 @@ An *admin* reaches the whole district, a *technician* one school, and a *teacher
 
 Every route needs a bearer token, apart from `GET /healthz`. That ignores its query, and gives 200 and `ok`, or 503 once the database hasn't answered for 10 seconds. It's 200 again within 15 seconds of the database's return. Each copy of the server asks every 2 seconds, on one connection beyond its pool of 16.
 
+The name of an app, a student, a school or an account has 1 to 200 characters, can't be all spaces, and is saved as it was sent. A new app gets 409 `name_taken` if its name differs from another's only in the case of the letters A to Z, or in spaces at either end. Nothing else is evened out, so `École` and `école` are two apps, and a tab or a no-break space doesn't count as a space. Twins and blanks that an earlier build saved go on working.
+
 A cart has up to 100 slots, a transfer up to 100 tablets, a classroom up to 200 apps, and a layer up to 100 settings.
 
 ## What's proved, checked and tested
@@ -129,6 +131,7 @@ A cart has up to 100 slots, a transfer up to 100 tablets, a classroom up to 200 
 **Checked by the database at every commit,** whichever route writes (src/database.stet):
 - A school's license is only on that school's tablets, and a device's only on that device.
 - Assigned seats don't outnumber those purchased.
+- A new app's name isn't another's, even in another case of A to Z or with spaces at either end.
 - A slot exists, and holds at most one tablet. A tablet has one unless it's missing.
 - A tablet that isn't working has no shared seat and no student.
 - A tablet changes schools only without its local settings, and with its student assignments sealed for good.
@@ -147,6 +150,7 @@ The last two don't stop plain SQL from inserting a new tablet, or a new line wit
 - That a tablet's starts and ends are in the order of their requests, so that one which stops working lists those who had it. Generated requests try that with the clock set back, and two real servers race hand-backs against damage and check-ins. (src/history.tests, test/handing_back.py)
 - That every route either reads a query parameter or refuses it, and that the refusal changes nothing and is the same whatever ids are in the path. (src/queries.tests)
 - That the health check follows the database through generated outages and failovers, and stays at 200 while 20 carts are accepted at once. (src/health.tests, test/largest.py)
+- That a blank name is refused, that no other is unless it's an app's twin, and that older twins and blanks still work. (src/names.tests, src/upgrade.tests)
 - That a transfer is all or nothing under races, crashes and retries. (src/races.tests)
 - The built server, at the limits above. (test/largest.py)
 - That pages and whole-cart requests don't fetch long settings, spare licenses, students or past assignments that their replies have no use for. An acceptance does read a missing tablet's licenses, to release them. (test/reading.py)

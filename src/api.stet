@@ -3,7 +3,8 @@ import json { Json }
 import sql { Row }
 import server/owned
 
-pub type Name = Text where 1 <= it.char_count() <= 200
+pub type Name = Text
+  where 1 <= it.char_count() <= 200, it.bytes.any(c => c != ' '), "can't be all spaces"
 
 // A school's or a room's part of a tablet's name. It has no hyphen, since that separates the parts.
 pub type Code = Text where is_code(it), "must be 1 to 12 capital letters or digits"

@@ -24,7 +24,7 @@ data NewApp is Json { name: Name }
 fn create_app(admin: Admin, edit tx: Tx, new: NewApp) -> Created<Added> {
   added = tx.execute_one<Added>("""
     insert into {access.managed_apps(admin)} (name) values ({new.name})
-    on conflict (name) do nothing returning id
+    on conflict do nothing returning id
     """)
   Created(added else fail error.conflict("Another app has that name.", code: "name_taken"))
 }

@@ -357,5 +357,16 @@ pub Migrations is db.Schema {
         on assignment (tablet_id, greatest(started_at, ended_at)) where not is_sealed
         """,
     ),
+    // Twins that are there already are kept, and the first of them holds the name. The collation
+    // keeps `lower` to the letters A to Z, whatever the database's language.
+    db.step(
+      "refuse_twin_apps",
+      """
+        alter table app add is_old_twin boolean not null default false;
+        update app set is_old_twin = true
+        where id not in (select min(id) from app group by lower(btrim(name) collate "C"));
+        create unique index no_twin_apps on app (lower(btrim(name) collate "C")) where not is_old_twin
+        """,
+    ).ignorable(),
   ]
 }

@@ -1,7 +1,7 @@
 # Notes
 
 ## Open questions
-None.
+- Does rule 13 cover a filter that's sent empty, as in `GET /tablets?cart_id=`? For now it means no filter, as an empty `after` means the first page and an empty `missing_ids` means no tablets.
 
 ## Rules that must always hold
 1. A school's licenses never leave that school.
@@ -39,14 +39,13 @@ None.
 - A student who changes classrooms keeps their tablets, but no longer counts toward their readiness in the old classroom. A student can't change schools: the new school adds them afresh.
 - A tablet's assignments are listed oldest first, and have no id, since that would count the hidden ones.
 - Their starts and ends are in the order in which they took effect, and two ends are equal only if one request made both. Each is the database's time, or a microsecond after the tablet's last if that's later. Times that an earlier build saved are left as they are, and may be out of order.
-- By rule 4, a new time never depends on a sealed one. So if the database's clock is set back to before a tablet changed schools, an admin can see the two schools' assignments out of order, in `last_students` too.
+- By rule 4, a new time never depends on those from before the tablet came from another school. So if the database's clock is set back to before that transfer, an admin can see the two schools' assignments out of order, in `last_students` too.
 - Removing a student erases their assignments. Retiring a tablet frees its slot and seats, and erases its own licenses, its assignments and its lines in past transfers.
 - A classroom has at most one teacher, who sees only the students that have a tablet now. Setting the teacher with no `teacher_id` leaves it with none.
 - Teachers can read every setting of their tablets, so settings aren't a place for secrets.
 - Serial numbers are stored in capitals and are unique in the district, so a school can learn that one is registered elsewhere.
 - A school's code, a classroom's code, a cart's size and an account's role and school never change.
 - The 400 for a query parameter that a route doesn't take comes after a 401, and ahead of a 403 for the caller's role or a 404 for an id. If there are several, it names the first.
-- An empty value for a filter, `after` or a preview's parameter means that there's none, so `?cart_id=` lists every cart's tablets.
 
 ### A tablet's condition
 - A tablet that stops working frees its school's and the district's seats, and its students' assignments end. It keeps its device licenses, its own settings and its history.

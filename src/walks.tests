@@ -24,10 +24,16 @@ fn layer(edit rng: Rng) -> Layer {
   }
 }
 
+// The apps that are drawn also decide which other needs are left out.
 fn set_needs(edit rng: Rng) -> Step {
-  chosen: Ids? = if rng.chance(0.7) { some_ids(edit rng) } else { none }
-  student: Bool? = if rng.chance(0.7) { rng.chance(0.5) } else { none }
-  :set_needs(id(edit rng), some_ids(edit rng), chosen, student)
+  (room, apps, chosen, student) =
+    (id(edit rng), some_ids(edit rng), some_ids(edit rng), rng.chance(0.5))
+  :set_needs(
+    room,
+    apps,
+    if apps.has(1) { none } else { chosen },
+    if apps.has(2) { none } else { student },
+  )
 }
 
 // Returns a step that isn't part of a transfer.

@@ -5,9 +5,9 @@ import server/request_search
 import server/scenarios
 import server/two_worlds
 import ./district {
-  Buyer, Site, accept_cart, check_in, configure, lend, add_app, add_cart, add_site, add_student,
-  add_tablet, admin, created, mark, offer_cart, offer_tablets, purchase, set_apps, test_keys,
-  with_distinct_ids, with_server,
+  Buyer, Site, accept_cart, add_app, add_cart, add_site, add_student, add_tablet, admin, check_in,
+  configure, created, lend, mark, offer_cart, offer_tablets, purchase, send_cart, set_apps,
+  test_keys, with_distinct_ids, with_server,
 }
 
 with scenarios, Keys, keys.KeyChecks = test_keys()
@@ -26,7 +26,7 @@ test "the receiving school can't tell whether students used a tablet, how many o
     // Maple's cart spends a year at Lincoln. Even Maple's own use of it before that is hidden.
     outsiders = [maple.technician, maple.teacher]
     _ = worlds.secretly(owner: admin(), outsiders, () => hand_out(returned, [cy, di]))
-    send_cart(cart, lincoln)
+    send_cart(cart, lincoln, lincoln.classroom)
     _ = worlds.secretly_either(
       owner: admin(),
       outsiders,
@@ -40,7 +40,7 @@ test "the receiving school can't tell whether students used a tablet, how many o
       },
     )
 
-    send_cart(cart, maple)
+    send_cart(cart, maple, maple.classroom)
     loose = created(offer_tablets(admin(), [arrived, swapped, lost], maple.id))
     expect check_in(maple.technician, loose, "cart_id", cart, damaged: [swapped], missing: [lost])
         .status()
@@ -76,11 +76,6 @@ test "the receiving school can't tell whether students used a tablet, how many o
       "/tablets/{returned}/students?limit=1",
     ])
   })
-}
-
-fn send_cart(cart: Int, to: Site) {
-  id = created(offer_cart(admin(), cart, to.id))
-  expect accept_cart(to.technician, id, to.classroom).status() == 200
 }
 
 // Assigns the tablet to each student in turn, and notes the last one in its local settings.
@@ -158,11 +153,6 @@ const admin_routes: List<Text> = [
   "DELETE /tablets/:id",
 ]
 
-fn register(technician: scenarios.TestClient, cart: Int, serial: Str) -> Int {
-  body = json.object().put("serial", serial).put("cart_id", cart).finish()
-  created(technician.post("/tablets", body))
-}
-
 // The technician sends what they can, since the tests copy only the school's own requests.
 fn set_up_school(name: Str) -> Customer {
   site = add_site(name.upper_ascii())
@@ -170,7 +160,7 @@ fn set_up_school(name: Str) -> Customer {
   new_cart = json.object().put("classroom_id", room).put("slots", 30).finish()
   carts = List.filled_by(3, _ => created(tom.post("/carts", new_cart)))
   (cart, spare, leaving) = (carts[0], carts[1], carts[2])
-  tablet = register(tom, cart, "{name}-a")
+  tablet = add_tablet(cart, "{name}-a", by: tom)
   student = add_student(room, "{name} student")
   license = created(tom.post("/licenses", purchase(app, :school(site.id), 2)))
   unused = purchase(unused_app, :school(site.id), 1)
@@ -180,7 +170,7 @@ fn set_up_school(name: Str) -> Customer {
   _ = tom.put("/classrooms/{room}/needs", needs)
   for condition in ["damaged", "missing"] { _ = mark(tom, tablet, condition) }
   _ = mark(tom, tablet, "working", cart)
-  _ = mark(tom, register(tom, cart, "{name}-e"), "missing")
+  _ = mark(tom, add_tablet(cart, "{name}-e", by: tom), "missing")
   _ = tom.put("/tablets/{tablet}/licenses/{license}", "")
   _ = tom.delete("/tablets/{tablet}/licenses/{license}")
   _ = tom.put("/tablets/{tablet}/licenses/{license}", "")
@@ -197,11 +187,12 @@ fn set_up_school(name: Str) -> Customer {
 
   _ = accept_cart(tom, created(offer_cart(tom, leaving, site.id)), room)
   _ = tom.post("/transfers/{created(offer_cart(tom, leaving, site.id))}/decline", "")
-  (cracked, short) = (register(tom, leaving, "{name}-d"), register(tom, leaving, "{name}-f"))
+  (cracked, short) =
+    (add_tablet(leaving, "{name}-d", by: tom), add_tablet(leaving, "{name}-f", by: tom))
   query = "classroom_id={room}&damaged_ids={cracked}&missing_ids={short}"
   _ = tom.get("/transfers/{created(offer_cart(tom, leaving, site.id))}/preview?{query}")
-  pending = created(offer_tablets(tom, [register(tom, cart, "{name}-b")], site.id))
-  _ = tom.post("/licenses", purchase(app, :device(register(tom, spare, "{name}-c")), 1))
+  pending = created(offer_tablets(tom, [add_tablet(cart, "{name}-b", by: tom)], site.id))
+  _ = tom.post("/licenses", purchase(app, :device(add_tablet(spare, "{name}-c", by: tom)), 1))
   _ = tom.get("/transfers/{pending}/preview?cart_id={spare}")
   _ = admin().post("/accounts", json.object().put("name", "deputy").put("role", "admin").finish())
   Customer {

@@ -3,7 +3,7 @@ import server/scenarios
 import ./district {
   accept_cart, accept_tablets, add_app, add_cart, add_classroom, add_site, add_student, add_tablet,
   admin, buy, configure, created, effective, held, ids_at, lend, offer_cart, offer_tablets, refusal,
-  set_apps, test_keys, users_of, with_id, with_server,
+  post_tablet, set_apps, test_keys, users_of, with_id, with_server,
 }
 
 with scenarios, Keys, keys.KeyChecks = test_keys()
@@ -48,7 +48,7 @@ test "loose tablets fill a cart's free slots, or none of them moves" {
     (from, small, large) =
       (add_cart(lincoln.classroom, 2), add_cart(maple.classroom, 1), add_cart(maple.classroom, 3))
     (a, b) = (add_tablet(from, "A"), add_tablet(from, "B"))
-    _ = admin().post("/tablets", `{"serial":"C","cart_id":3,"slot":2}`)
+    _ = created(post_tablet(admin(), large, "C", slot: 2))
     id = created(offer_tablets(lincoln.technician, [b, a], maple.id))
 
     expect refusal(accept_tablets(maple.technician, id, small)) == "409 no_room"

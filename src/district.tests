@@ -107,9 +107,14 @@ pub fn add_cart(classroom: Int, slots: Int) -> Int {
   created(admin().post("/carts", body))
 }
 
-pub fn add_tablet(cart: Int, serial: Str) -> Int {
-  body = json.object().put("serial", serial).put("cart_id", cart).finish()
-  created(admin().post("/tablets", body))
+pub fn post_tablet(client: TestClient, cart: Int, serial: Str, slot: Int? = none) -> Reply {
+  var body = json.object().put("serial", serial).put("cart_id", cart)
+  if slot is some(chosen) { body = body.put("slot", chosen) }
+  client.post("/tablets", body.finish())
+}
+
+pub fn add_tablet(cart: Int, serial: Str, by: TestClient = admin()) -> Int {
+  created(post_tablet(by, cart, serial))
 }
 
 pub fn mark(client: TestClient, tablet: Int, condition: Str, cart: Int? = none) -> Reply {
@@ -214,6 +219,12 @@ pub fn check_in(
   reply = client.post("/transfers/{transfer}/accept", body.finish())
   expect reply.status() == previewed.status() and reply.body == previewed.body
   reply
+}
+
+// Offers a cart to a school, whose technician checks it into one of its classrooms.
+pub fn send_cart(cart: Int, to: Site, room: Int, damaged: [Int] = [], missing: [Int] = []) {
+  id = created(offer_cart(admin(), cart, to.id))
+  expect check_in(to.technician, id, "classroom_id", room, damaged, missing).status() == 200
 }
 
 fn with_commas(ids: [Int]) -> Text { ids.map(id => "{id}").join(",") }

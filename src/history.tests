@@ -5,7 +5,7 @@ import keys
 import server/scenarios { TestClient }
 import ./district {
   Site, add_cart, add_classroom, add_site, add_student, add_tablet, admin, check_in, created, lend,
-  mark, offer_cart, test_keys, with_server,
+  mark, offer_cart, send_cart, test_keys, with_server,
 }
 import ./inspection { Condition }
 
@@ -50,13 +50,14 @@ fn expect_in_order(tablet: Int, request: fn()) {
   }
 }
 
-// Accepts the tablet's cart into a classroom, and finds the tablet in that condition.
-fn send_cart(cart: Int, tablet: Int, to: Site, room: Int, found: Condition) {
-  id = created(offer_cart(admin(), cart, to.id))
-  is_inside = admin().get("/tablets/{tablet}").text_at("condition") != "missing"
-  damaged: List<Int> = if is_inside and found is :damaged { [tablet] } else { [] }
-  missing: List<Int> = if is_inside and found is :missing { [tablet] } else { [] }
-  expect check_in(to.technician, id, "classroom_id", room, damaged, missing).status() == 200
+// Returns the `damaged_ids` and `missing_ids` that say how a cart's one tablet was found.
+fn lists_for(tablet: Int, found: Condition) -> (List<Int>, List<Int>) {
+  if admin().get("/tablets/{tablet}").text_at("condition") == "missing" { return ([], []) }
+  match found {
+    :working => ([], [])
+    :damaged => ([tablet], [])
+    :missing => ([], [tablet])
+  }
 }
 
 type Student = Int where 1 <= it <= 3
@@ -98,18 +99,17 @@ test "a tablet's starts and ends are in the order of their requests, whatever th
           expect mark(tom, tablet, condition.name, if is_found { cart } else { none }).status()
             == 204
         }
-        :change_room(is_to_library, found) => send_cart(
-          cart,
-          tablet,
-          lincoln,
-          if is_to_library { library } else { lincoln.classroom },
-          found,
-        )
+        :change_room(is_to_library, found) => {
+          room = if is_to_library { library } else { lincoln.classroom }
+          (damaged, missing) = lists_for(tablet, found)
+          send_cart(cart, lincoln, room, damaged, missing)
+        }
       })
     }
 
     scenarios.move_clock(-1m)
-    expect_in_order(tablet, () => send_cart(cart, tablet, maple, maple.classroom, found_at_last))
+    (damaged, missing) = lists_for(tablet, found_at_last)
+    expect_in_order(tablet, () => send_cart(cart, maple, maple.classroom, damaged, missing))
   })
 }
 
@@ -119,7 +119,7 @@ test "a new school's times don't follow on from those that it mustn't see" {
     cart = add_cart(lincoln.classroom, 1)
     (tablet, di) = (add_tablet(cart, "A"), add_student(maple.classroom, "Di"))
     lend(tablet, add_student(lincoln.classroom, "Ann"))
-    send_cart(cart, tablet, maple, maple.classroom, :working)
+    send_cart(cart, maple, maple.classroom)
     sealed_at = history(admin(), tablet)[0].ended_at else panic("it ended as the tablet left")
 
     scenarios.move_clock(-1h)

@@ -4,8 +4,8 @@ import keys
 import server/scenarios { Reply, TestClient }
 import ./district {
   Buyer, Site, add_app, add_cart, add_classroom, add_site, add_student, add_tablet, admin, buy,
-  check_in, created, held, ids_at, mark, offer_cart, offer_tablets, purchase, refusal, configure,
-  effective, test_keys, users_of, with_id, with_server,
+  check_in, configure, created, effective, held, ids_at, mark, offer_cart, offer_tablets, purchase,
+  refusal, post_tablet, test_keys, users_of, with_id, with_server,
 }
 
 with scenarios, Keys, keys.KeyChecks = test_keys()
@@ -337,8 +337,7 @@ fn Model.replace(edit self, tablet: Which, cart: Int) {
 
   slots = @empty_slots(cart)
   serial = "T{@tablets.map(each => each.id).max() else 0}"
-  reply =
-    admin().post("/tablets", json.object().put("serial", serial).put("cart_id", cart).finish())
+  reply = post_tablet(admin(), cart, serial)
   is_registered = succeeds_unless(reply, [
     (@is_cart_offered(cart), "409 in_transfer"),
     (slots.is_empty(), "409 no_room"),

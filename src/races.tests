@@ -5,7 +5,8 @@ import server/scenarios
 import server/test_db
 import ./district {
   accept_cart, accept_tablets, add_app, add_cart, add_site, add_student, add_tablet, admin, buy,
-  created, held, lend, mark, offer_cart, offer_tablets, set_apps, test_keys, users_of, with_server,
+  created, held, lend, mark, offer_cart, offer_tablets, post_tablet, set_apps, test_keys, users_of,
+  with_server,
 }
 
 with scenarios, Keys, keys.KeyChecks = test_keys()
@@ -55,7 +56,7 @@ test "tablets that are found, registered and accepted into a cart at once each g
     statuses = tasks.map_index(4, i => match i {
       0 | 1 => mark(tom, lost[i], "working", to).status()
       2 => accept_tablets(tom, id, to).status()
-      else => tom.post("/tablets", `{"serial":"D","cart_id":2}`).status()
+      else => post_tablet(tom, to, "D").status()
     })
 
     expect statuses == [204, 204, 200, 201]

@@ -1,37 +1,36 @@
-import json
 import keys
 import tasks
 import server/scenarios { Reply, TestClient }
-import ./district { add_cart, add_site, add_tablet, admin, refusal, test_keys, with_server }
+import ./district {
+  add_cart, add_site, add_tablet, admin, created, refusal, post_tablet, test_keys, with_server,
+}
 
 with scenarios, Keys, keys.KeyChecks = test_keys()
-
-fn put_in(client: TestClient, cart: Int, serial: Str, slot: Int? = none) -> Reply {
-  client.post(
-    "/tablets",
-    json.object().put("serial", serial).put("cart_id", cart).put("slot", slot).finish(),
-  )
-}
 
 test "a tablet takes the slot that's asked for, or the lowest free one, and is named for it" {
   with_server(() => {
     lincoln = add_site("LIN")
     (tom, cart) = (lincoln.technician, add_cart(lincoln.classroom, 3))
-    expect put_in(tom, cart, "A", 2).status() == 201
-    expect refusal(put_in(tom, cart, "B", 2)) == "409 slot_taken"
-    expect refusal(put_in(tom, cart, "A")) == "409 serial_taken"
-    expect refusal(put_in(tom, cart, "a")) == "409 serial_taken"
-    expect put_in(tom, cart, "B", 4).status() == 400
+    expect post_tablet(tom, cart, "A", 2).status() == 201
+    expect refusal(post_tablet(tom, cart, "B", 2)) == "409 slot_taken"
+    expect refusal(post_tablet(tom, cart, "A")) == "409 serial_taken"
+    expect refusal(post_tablet(tom, cart, "a")) == "409 serial_taken"
+    expect post_tablet(tom, cart, "B", 4).status() == 400
 
     (b, c) = (add_tablet(cart, "B"), add_tablet(cart, "C"))
     expect tom.get("/tablets/{b}").text_at("name") == "LIN-101-C1-01"
     expect tom.get("/tablets?serial=C").int_at("items.0.slot") == 3
     expect tom.get("/tablets?serial=c").text_at("items.0.serial") == "C"
-    expect refusal(put_in(tom, cart, "D")) == "409 no_room"
+    expect refusal(post_tablet(tom, cart, "D")) == "409 no_room"
 
     expect tom.delete("/tablets/{c}").status() == 403
     expect admin().delete("/tablets/{c}").status() == 204
-    expect put_in(tom, cart, "D").status() == 201
+    expect post_tablet(tom, cart, "D").status() == 201
+
+    // A null slot counts as left out.
+    expect admin().delete("/tablets/{b}").status() == 204
+    e = created(tom.post("/tablets", `{"serial":"E","cart_id":1,"slot":null}`))
+    expect tom.get("/tablets/{e}").int_at("slot") == 1
   })
 }
 
@@ -44,7 +43,7 @@ test "another school's carts and tablets are out of reach" {
     expect lincoln.teacher.get("/carts").int_at("items.size") == 1
     expect maple.technician.get("/carts").int_at("items.size") == 0
     expect maple.technician.get("/tablets/{tablet}").status() == 404
-    expect put_in(maple.technician, cart, "B").status() == 404
+    expect post_tablet(maple.technician, cart, "B").status() == 404
   })
 }
 
@@ -52,7 +51,7 @@ test "of four tablets that are registered at once, two get a cart's two slots" {
   with_server(() => {
     lincoln = add_site("LIN")
     cart = add_cart(lincoln.classroom, 2)
-    statuses = tasks.map_index(4, i => put_in(lincoln.technician, cart, "T{i}").status())
+    statuses = tasks.map_index(4, i => post_tablet(lincoln.technician, cart, "T{i}").status())
     expect statuses.sorted() == [201, 201, 409, 409]
   })
 }

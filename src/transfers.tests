@@ -1,10 +1,9 @@
-import json
 import keys
 import tasks
 import server/scenarios
 import ./district {
-  add_cart, add_site, add_tablet, admin, created, offer_cart, offer_tablets, refusal, test_keys,
-  with_server,
+  add_cart, add_site, add_tablet, admin, created, offer_cart, offer_tablets, refusal, post_tablet,
+  test_keys, with_server,
 }
 
 with scenarios, Keys, keys.KeyChecks = test_keys()
@@ -52,14 +51,13 @@ test "what's on offer is held until the sender cancels or the receiver declines"
     tablet = add_tablet(cart, "A")
 
     whole = created(offer_cart(tom, cart, maple.id))
-    another = json.object().put("serial", "B").put("cart_id", cart).finish()
-    expect refusal(tom.post("/tablets", another)) == "409 in_transfer"
+    expect refusal(post_tablet(tom, cart, "B")) == "409 in_transfer"
     expect refusal(offer_tablets(tom, [tablet], maple.id)) == "409 in_transfer"
     expect refusal(admin().delete("/tablets/{tablet}")) == "409 in_transfer"
     expect maple.technician.post("/transfers/{whole}/cancel", "").status() == 403
     expect tom.post("/transfers/{whole}/cancel", "").status() == 204
     expect refusal(maple.technician.post("/transfers/{whole}/decline", "")) == "409 not_pending"
-    expect tom.post("/tablets", another).status() == 201
+    expect post_tablet(tom, cart, "B").status() == 201
 
     loose = created(offer_tablets(tom, [tablet], maple.id))
     expect refusal(offer_cart(tom, cart, maple.id)) == "409 in_transfer"

@@ -1,17 +1,17 @@
 import keys
 import server/scenarios
 import ./district {
-  accept_cart, add_app, add_cart, add_classroom, add_student, add_tablet, admin, buy, configure,
-  created, effective, held, ids_at, lend, mark, offer_cart, offer_tablets, refusal, test_keys,
-  users_of, with_server,
+  accept_cart, add_app, add_cart, add_classroom, add_student, add_tablet, admin, assigned, buy,
+  configure, created, effective, held, ids_at, lend, mark, offer_cart, offer_tablets, outcomes,
+  readiness, refusal, test_keys, users_of, with_server,
 }
-import ./lincoln { Start, assigned, outcomes, readiness, set_up }
+import ./fixtures { FullCart, full_cart }
 
 with scenarios, Keys, keys.KeyChecks = test_keys()
 
 test "a damaged tablet gives up its seats and its student, and gets seats again once it's repaired" {
   with_server(() => {
-    Start { lincoln, lincolns_math, districts_art, cart, a, b, d, ann, .. } = set_up()
+    FullCart { lincoln, lincolns_math, districts_art, cart, a, b, d, ann, .. } = full_cart()
     (tom, teacher) = (lincoln.technician, lincoln.teacher)
     expect mark(teacher, b, "damaged").status() == 204
     expect teacher.get("/tablets/{b}").int_at("slot") == 2 and users_of(tom, b) == ["Ann (ended)"]
@@ -41,7 +41,7 @@ test "a damaged tablet gives up its seats and its student, and gets seats again 
 
 test "a damaged tablet keeps its own licenses and settings, and isn't ready even if they're enough" {
   with_server(() => {
-    Start { lincoln, math, art, a, .. } = set_up()
+    FullCart { lincoln, math, art, a, .. } = full_cart()
     for_math = buy(math, :device(a), 1)
     configure("/tablets/{a}/settings/local", `{"text":"large"}`)
     configure("/tablets/{a}/settings/device", `{"tag":"7"}`)
@@ -56,16 +56,16 @@ test "a damaged tablet keeps its own licenses and settings, and isn't ready even
 
 test "a teacher's report also ends the assignments of other classrooms' students" {
   with_server(() => {
-    Start { lincoln, b, .. } = set_up()
-    lend(b, add_student(add_classroom(lincoln, "LIB"), "Bo"))
+    FullCart { lincoln, b, .. } = full_cart()
+    lend(b, add_student(add_classroom(lincoln, "LIB"), "Di"))
     expect mark(lincoln.teacher, b, "damaged").status() == 204
-    expect users_of(lincoln.technician, b) == ["Ann (ended)", "Bo (ended)"]
+    expect users_of(lincoln.technician, b) == ["Ann (ended)", "Di (ended)"]
   })
 }
 
 test "setting the condition that a tablet has changes nothing, and only some may set one" {
   with_server(() => {
-    Start { lincoln, maple, lincolns_math, a, d, .. } = set_up()
+    FullCart { lincoln, maple, lincolns_math, a, d, .. } = full_cart()
     for _ in 0..2 { expect mark(admin(), a, "damaged").status() == 204 }
 
     // A has freed a seat for Art, which D lacks.
@@ -83,7 +83,7 @@ test "setting the condition that a tablet has changes nothing, and only some may
 
 test "a tablet on offer may be damaged or repaired, and its outcome is how it arrived" {
   with_server(() => {
-    Start { lincoln, maple, room_204, cart, a, b, .. } = set_up()
+    FullCart { lincoln, maple, room_204, cart, a, b, .. } = full_cart()
     id = created(offer_cart(lincoln.technician, cart, maple.id))
     for tablet in [a, b] {
       expect mark(lincoln.teacher, tablet, "damaged").status() == 204
@@ -108,7 +108,7 @@ test "a tablet on offer may be damaged or repaired, and its outcome is how it ar
 
 test "a missing tablet leaves its classroom and frees its slot" {
   with_server(() => {
-    Start { lincoln, cart, d, .. } = set_up()
+    FullCart { lincoln, cart, d, .. } = full_cart()
     (tom, teacher) = (lincoln.technician, lincoln.teacher)
     expect mark(tom, d, "missing").status() == 204
     expect teacher.get("/tablets/{d}").status() == 404
@@ -126,7 +126,7 @@ test "a missing tablet leaves its classroom and frees its slot" {
 
 test "a missing tablet keeps what's its own, and can be retired but not used or offered" {
   with_server(() => {
-    Start { lincoln, maple, math, lincolns_math, districts_art, a, b, ann, .. } = set_up()
+    FullCart { lincoln, maple, math, lincolns_math, districts_art, a, b, ann, .. } = full_cart()
     (tom, own) = (lincoln.technician, buy(math, :device(b), 1))
     configure("/settings", `{"filter":"strict"}`)
     configure("/schools/{lincoln.id}/settings", `{"wifi":"Lincoln"}`)
@@ -148,7 +148,7 @@ test "a missing tablet keeps what's its own, and can be retired but not used or 
 
 test "a tablet that's found takes the lowest free slot of a cart at its own school" {
   with_server(() => {
-    Start { lincoln, maple, lincolns_math, districts_art, cart, a, c, .. } = set_up()
+    FullCart { lincoln, maple, lincolns_math, districts_art, cart, a, c, .. } = full_cart()
     (tom, maples_cart) = (lincoln.technician, add_cart(maple.classroom, 1))
     expect mark(tom, a, each("working", "damaged", "missing"), cart).status() == 400
     for tablet in [a, c] { expect mark(tom, tablet, "missing").status() == 204 }

@@ -228,3 +228,32 @@ pub fn send_cart(cart: Int, to: Site, room: Int, damaged: [Int] = [], missing: [
 }
 
 fn with_commas(ids: [Int]) -> Text { ids.map(id => "{id}").join(",") }
+
+pub fn assigned(license: Int) -> Int { admin().get("/licenses/{license}").int_at("assigned") }
+
+// Returns a line for each of a classroom's tablets, as in "B damaged, lacks repair Math".
+pub fn readiness(room: Int) -> List<Text> {
+  shown = admin().get("/classrooms/{room}/readiness")
+  List.filled_by(shown.int_at("items.size"), i => {
+    at = "items.{i}"
+    var line = "{shown.text_at("{at}.tablet.serial")} {shown.text_at("{at}.tablet.condition")}, "
+    line.add(if shown.json_at("{at}.is_ready") == "true" { "ready" } else { "lacks" })
+    if shown.json_at("{at}.lacks.repair") == "true" { line.add(" repair") }
+    for n in 0..shown.int_at("{at}.lacks.apps.size") {
+      line.add(" {shown.text_at("{at}.lacks.apps.{n}.name")}")
+    }
+
+    line
+  })
+}
+
+// Returns the outcome of each of a transfer's tablets, as in "damaged arrived".
+pub fn outcomes(client: TestClient, transfer: Int) -> Text {
+  shown = client.get("/transfers/{transfer}")
+  List
+    .filled_by(
+      shown.int_at("tablets.size"),
+      i => shown.json_at("tablets.{i}.outcome").replace(`"`, ""),
+    )
+    .join(" ")
+}

@@ -2,16 +2,17 @@
 import keys
 import server/scenarios
 import ./district {
-  accept_cart, add_cart, add_tablet, admin, buy, check_in, configure, created, effective, held,
-  ids_at, lend, mark, offer_cart, offer_tablets, refusal, test_keys, users_of, with_server,
+  accept_cart, add_cart, add_tablet, admin, assigned, buy, check_in, configure, created, effective,
+  held, ids_at, lend, mark, offer_cart, offer_tablets, outcomes, readiness, refusal, test_keys,
+  users_of, with_server,
 }
-import ./lincoln { Start, assigned, outcomes, readiness, set_up }
+import ./fixtures { FullCart, full_cart }
 
 with scenarios, Keys, keys.KeyChecks = test_keys()
 
 test "a cart arrives with one tablet damaged and one missing, which is later found" {
   with_server(() => {
-    Start {
+    FullCart {
       lincoln,
       maple,
       room_204,
@@ -24,7 +25,7 @@ test "a cart arrives with one tablet damaged and one missing, which is later fou
       c,
       d,
       ..,
-    } = set_up()
+    } = full_cart()
 
     tom = lincoln.technician
     configure("/tablets/{b}/settings/local", `{"text":"large"}`)
@@ -62,8 +63,8 @@ test "a cart arrives with one tablet damaged and one missing, which is later fou
 
 test "loose tablets need slots only for those that arrive" {
   with_server(() => {
-    Start { lincoln, maple, room_204, lincolns_math, districts_art, cart, a, b, c, d, .. } =
-      set_up()
+    FullCart { lincoln, maple, room_204, lincolns_math, districts_art, cart, a, b, c, d, .. } =
+      full_cart()
     (tom, small) = (lincoln.technician, add_cart(room_204, 2))
     id = created(offer_tablets(tom, [a, b, c], maple.id))
     expect refusal(check_in(maple.technician, id, "cart_id", small)) == "409 no_room"
@@ -82,7 +83,7 @@ test "loose tablets need slots only for those that arrive" {
 
 test "bad lists change nothing, and a tablet that was damaged on offer arrives damaged" {
   with_server(() => {
-    Start { lincoln, maple, room_204, cart, a, c, .. } = set_up()
+    FullCart { lincoln, maple, room_204, cart, a, c, .. } = full_cart()
     (tom, mia) = (lincoln.technician, maple.technician)
     other = add_tablet(add_cart(room_204, 1), "E")
     id = created(offer_cart(tom, cart, maple.id))
@@ -113,7 +114,7 @@ test "bad lists change nothing, and a tablet that was damaged on offer arrives d
 
 test "all of a cart's tablets may be missing, and then it arrives empty" {
   with_server(() => {
-    Start { lincoln, maple, room_204, math, districts_art, cart, a, b, c, d, .. } = set_up()
+    FullCart { lincoln, maple, room_204, math, districts_art, cart, a, b, c, d, .. } = full_cart()
     own = buy(math, :device(c), 1)
 
     // This puts the slots out of the order of the ids.
@@ -131,7 +132,7 @@ test "all of a cart's tablets may be missing, and then it arrives empty" {
 
 test "within a school, a damaged tablet loses its student, and its school's seat goes to a working one" {
   with_server(() => {
-    Start { lincoln, lincolns_math, districts_art, cart, b, c, ann, .. } = set_up()
+    FullCart { lincoln, lincolns_math, districts_art, cart, b, c, ann, .. } = full_cart()
     (tom, spare) = (lincoln.technician, add_cart(lincoln.classroom, 2))
     e = add_tablet(add_cart(lincoln.classroom, 1), "E")
     for tablet in [c, e] { lend(tablet, ann) }

@@ -3,49 +3,17 @@ import json
 import keys
 import server/scenarios { TestClient }
 import ./district {
-  Site, accept_cart, add_cart, add_classroom, add_site, add_student, add_tablet, admin, check_in,
-  created, hand_back, ids_at, lend, mark, offer_cart, test_keys, with_server,
+  accept_cart, add_cart, add_classroom, add_student, admin, check_in, created, hand_back, ids_at,
+  lend, mark, offer_cart, test_keys, with_server,
 }
+import ./fixtures { FullCart, full_cart }
 
 with scenarios, Keys, keys.KeyChecks = test_keys()
 
-// Cart 1, in Lincoln's room 101, holds tablets A to D. Bo and then Ann were given A, and Cy has B.
-// Cy and then Bo have had C, and nobody has had D.
-data Start {
-  lincoln: Site,
-  maple: Site,
-  room_102: Int,
-  room_204: Int,
-  cart: Int,
-  a: Int,
-  b: Int,
-  c: Int,
-  d: Int,
-  ann: Int,
-  bo: Int,
-  cy: Int,
-}
-
-fn set_up() -> Start {
-  (lincoln, maple) = (add_site("LIN"), add_site("MAP"))
-  cart = add_cart(lincoln.classroom, 4)
-  start = Start {
-    lincoln,
-    maple,
-    room_102: add_classroom(lincoln, "102"),
-    room_204: add_classroom(maple, "204"),
-    cart,
-    a: add_tablet(cart, "A"),
-    b: add_tablet(cart, "B"),
-    c: add_tablet(cart, "C"),
-    d: add_tablet(cart, "D"),
-    ann: add_student(lincoln.classroom, "Ann"),
-    bo: add_student(lincoln.classroom, "Bo"),
-    cy: add_student(lincoln.classroom, "Cy"),
-  }
-
+// Bo and then Ann are given A, and Cy and then Bo have had C. Ann still has B, and nobody has had
+// D.
+fn with_history(take start: FullCart) -> FullCart {
   for student in [start.bo, start.ann] { lend(start.a, student) }
-  lend(start.b, start.cy)
   for student in [start.cy, start.bo] {
     lend(start.c, student)
     hand_back(start.c, student)
@@ -79,7 +47,7 @@ fn lines(tablet: Int, positions: [Int]) -> Text {
 
 test "a shared tablet that's damaged lists all who had it, but only for a manager" {
   with_server(() => {
-    Start { lincoln, a, b, c, d, .. } = set_up()
+    FullCart { lincoln, a, b, c, d, .. } = with_history(full_cart())
     expect mark(lincoln.teacher, a, "damaged").status() == 204
     for manager in [lincoln.technician, admin()] {
       shown = manager.get("/tablets/{a}")
@@ -100,7 +68,7 @@ test "a shared tablet that's damaged lists all who had it, but only for a manage
 
 test "a repaired tablet lists nobody, and then only its next student once it's missing" {
   with_server(() => {
-    Start { lincoln, a, cy, .. } = set_up()
+    FullCart { lincoln, a, cy, .. } = with_history(full_cart())
     tom = lincoln.technician
     expect mark(lincoln.teacher, a, "damaged").status() == 204
     expect mark(tom, a, "working").status() == 204 and last(tom, a) is none
@@ -113,7 +81,7 @@ test "a repaired tablet lists nobody, and then only its next student once it's m
 
 test "a tablet that nobody has now lists who handed it back last, if anyone, on every page" {
   with_server(() => {
-    Start { lincoln, a, b, c, d, .. } = set_up()
+    FullCart { lincoln, a, b, c, d, .. } = with_history(full_cart())
     (tom, by_bo) = (lincoln.technician, lines(c, [1]))
     scenarios.move_clock(24h * 400)
     expect mark(tom, c, "missing").status() == 204 and mark(tom, d, "damaged").status() == 204
@@ -132,7 +100,7 @@ test "a tablet that nobody has now lists who handed it back last, if anyone, on 
 
 test "once a student is removed, the list comes from the assignments that remain" {
   with_server(() => {
-    Start { lincoln, a, c, d, bo, cy, .. } = set_up()
+    FullCart { lincoln, a, c, d, bo, cy, .. } = with_history(full_cart())
     (tom, by_cy) = (lincoln.technician, lines(c, [0]))
     expect mark(tom, c, "missing").status() == 204
     for tablet in [a, d] { expect mark(tom, tablet, "damaged").status() == 204 }
@@ -148,7 +116,7 @@ test "once a student is removed, the list comes from the assignments that remain
 
 test "it's the assignment that ended last that counts, and not the one that began last" {
   with_server(() => {
-    Start { lincoln, a, ann, .. } = set_up()
+    FullCart { lincoln, a, ann, .. } = with_history(full_cart())
     hand_back(a, ann)
     expect mark(lincoln.teacher, a, "damaged").status() == 204
     expect lines(a, [0]).contains("Bo") and last(lincoln.technician, a) == lines(a, [0])
@@ -157,34 +125,34 @@ test "it's the assignment that ended last that counts, and not the one that bega
 
 test "a tablet that's checked in damaged within a school lists its student" {
   with_server(() => {
-    Start { lincoln, room_102, cart, a, b, c, d, .. } = set_up()
-    tom = lincoln.technician
+    FullCart { lincoln, cart, a, b, c, d, .. } = with_history(full_cart())
+    (tom, room_102) = (lincoln.technician, add_classroom(lincoln, "102"))
     id = created(offer_cart(tom, cart, lincoln.id))
     reply = check_in(tom, id, "classroom_id", room_102, damaged: [b])
     expect reply.status() == 200 and not reply.contains("last_students")
-    expect lines(b, [0]).contains("Cy") and last(tom, b) == lines(b, [0])
+    expect lines(b, [0]).contains("Ann") and last(tom, b) == lines(b, [0])
     expect [a, c, d].all(tablet => last(tom, tablet) is none)
   })
 }
 
 test "a tablet that never arrived lists its student for the sender, even once it's found damaged" {
   with_server(() => {
-    Start { lincoln, maple, room_204, cart, b, .. } = set_up()
+    FullCart { lincoln, maple, room_204, cart, b, .. } = with_history(full_cart())
     tom = lincoln.technician
     id = created(offer_cart(tom, cart, maple.id))
     expect check_in(maple.technician, id, "classroom_id", room_204, missing: [b]).status() == 200
-    (lost, by_cy) = (tom.get("/tablets?condition=missing"), lines(b, [0]))
+    (lost, by_ann) = (tom.get("/tablets?condition=missing"), lines(b, [0]))
     expect ids_at(lost, "items") == [b]
-    expect by_cy.contains("Cy") and lost.json_at("items.0.last_students") == by_cy
+    expect by_ann.contains("Ann") and lost.json_at("items.0.last_students") == by_ann
 
     expect mark(tom, b, "damaged", add_cart(lincoln.classroom, 1)).status() == 204
-    expect last(tom, b) == by_cy
+    expect last(tom, b) == by_ann
   })
 }
 
 test "only an admin is told who had a tablet before it came from another school" {
   with_server(() => {
-    Start { lincoln, maple, room_204, cart, a, b, c, d, .. } = set_up()
+    FullCart { lincoln, maple, room_204, cart, a, b, c, d, .. } = with_history(full_cart())
     expect mark(lincoln.teacher, a, "damaged").status() == 204
     id = created(offer_cart(lincoln.technician, cart, maple.id))
     expect check_in(maple.technician, id, "classroom_id", room_204, damaged: [b, d]).status() == 200

@@ -3,9 +3,9 @@ import keys
 import server/scenarios { Reply, anonymous }
 import server/test_db
 import ./district {
-  admin, check_in, created, ids_at, offer_cart, test_keys, users_of, with_id, with_server,
+  admin, check_in, created, ids_at, offer_cart, outcomes, test_keys, users_of, with_id, with_server,
 }
-import ./lincoln { Start, outcomes, set_up }
+import ./fixtures { FullCart, full_cart }
 
 with scenarios, Keys, keys.KeyChecks = test_keys()
 
@@ -15,7 +15,7 @@ fn is_refused_for(name: Str, reply: Reply) -> Bool {
 
 test "an acceptance with missing_ids in its URL is refused, and changes nothing" {
   with_server(() => {
-    Start { lincoln, maple, room_204, cart, b, .. } = set_up()
+    FullCart { lincoln, maple, room_204, cart, b, .. } = full_cart()
     id = created(offer_cart(lincoln.technician, cart, maple.id))
     (path, body) = ("/transfers/{id}/accept?missing_ids={b}", with_id("classroom_id", room_204))
     expect is_refused_for("missing_ids", maple.technician.post(path, body))
@@ -29,7 +29,7 @@ test "an acceptance with missing_ids in its URL is refused, and changes nothing"
 
 test "a read is refused for a parameter that's misspelled, or is another route's" {
   with_server(() => {
-    Start { lincoln, maple, room_204, cart, a, b, .. } = set_up()
+    FullCart { lincoln, maple, room_204, cart, a, b, .. } = full_cart()
     (tom, id) = (lincoln.technician, created(offer_cart(lincoln.technician, cart, maple.id)))
     preview = "/transfers/{id}/preview?classroom_id={room_204}&missing_id={b}"
     expect is_refused_for("missing_id", maple.technician.get(preview))
@@ -57,7 +57,7 @@ fn routes(id: Str) -> List<(Text, Text)> {
 // "!" isn't a value of any parameter, so a route that reads one has to refuse it too.
 test "no route ignores a parameter, whichever other route takes it" {
   with_server(() => {
-    Start { lincoln, maple, cart, .. } = set_up()
+    FullCart { lincoln, maple, cart, .. } = full_cart()
     _ = created(offer_cart(lincoln.technician, cart, maple.id))
     names = Set.of(scenarios.served_routes().flat_map(((_, pattern)) => parameters_of(pattern)))
     expect names.has("missing_ids")
@@ -72,7 +72,7 @@ test "no route ignores a parameter, whichever other route takes it" {
 
 test "every route refuses an unknown parameter after a bad token, and before it looks at any row" {
   with_server(() => {
-    Start { lincoln, maple, cart, .. } = set_up()
+    FullCart { lincoln, maple, cart, .. } = full_cart()
     _ = created(offer_cart(lincoln.technician, cart, maple.id))
     before = test_db.read_rows()
 
@@ -117,7 +117,7 @@ test "a parameter is refused however it's written, and wherever it comes" {
 
 test "each route still takes its own parameters" {
   with_server(() => {
-    _ = set_up()
+    _ = full_cart()
     for target in [
       "/schools?", "/accounts?", "/apps?", "/classrooms?", "/licenses?", "/tablets/2/students?",
       "/classrooms/1/readiness?", "/carts?classroom_id=1&", "/students?classroom_id=1&",

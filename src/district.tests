@@ -93,9 +93,11 @@ pub fn add_classroom(site: Site, code: Str) -> Int {
   created(site.technician.post("/classrooms", new_classroom(site.id, code)))
 }
 
-pub fn add_app(name: Str) -> Int {
-  created(admin().post("/apps", json.object().put("name", name).finish()))
+pub fn post_app(name: Str) -> Reply {
+  admin().post("/apps", json.object().put("name", name).finish())
 }
+
+pub fn add_app(name: Str) -> Int { created(post_app(name)) }
 
 pub fn set_apps(classroom: Int, app_ids: [Int]) {
   body = json.object().put("app_ids", app_ids).finish()
@@ -135,6 +137,10 @@ pub fn purchase(app: Int, buyer: Buyer, seats: Int) -> Text {
 
 pub fn buy(app: Int, buyer: Buyer, seats: Int) -> Int {
   created(admin().post("/licenses", purchase(app, buyer, seats)))
+}
+
+pub fn give(client: TestClient, tablet: Int, license: Int) -> Reply {
+  client.put("/tablets/{tablet}/licenses/{license}", "")
 }
 
 // Returns the id of each item in one of a reply's lists.

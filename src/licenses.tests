@@ -2,15 +2,11 @@ import keys
 import tasks
 import server/scenarios { Reply, TestClient }
 import ./district {
-  add_app, add_cart, add_site, add_tablet, admin, buy, held, purchase, refusal, test_keys,
+  add_app, add_cart, add_site, add_tablet, admin, buy, give, held, purchase, refusal, test_keys,
   with_server,
 }
 
 with scenarios, Keys, keys.KeyChecks = test_keys()
-
-fn give(client: TestClient, tablet: Int, license: Int) -> Reply {
-  client.put("/tablets/{tablet}/licenses/{license}", "")
-}
 
 test "a technician records their own school's purchases, and no others" {
   with_server(() => {
@@ -66,16 +62,6 @@ test "a device's own license replaces a shared seat, and stays on the device" {
     expect held(a) == [own] and tom.get("/licenses/{shared}").int_at("assigned") == 0
     expect refusal(tom.delete("/tablets/{a}/licenses/{own}")) == "409 device_license"
     expect refusal(give(tom, b, own)) == "409 no_seats"
-  })
-}
-
-test "when three schools ask for the district's last seat at once, one gets it" {
-  with_server(() => {
-    last = buy(add_app("Math"), :district, 1)
-    sites = ["LIN", "MAP", "OAK"].map(code => add_site(code))
-    ids = sites.map(site => add_tablet(add_cart(site.classroom, 1), "T{site.id}"))
-    statuses = tasks.map_index(3, i => give(sites[i].technician, ids[i], last).status())
-    expect statuses.sorted() == [204, 409, 409]
   })
 }
 

@@ -3,13 +3,11 @@ import json
 import keys
 import tasks
 import server/scenarios { Reply }
-import ./district { add_app, add_site, add_student, admin, refusal, test_keys, with_server }
+import ./district {
+  add_app, add_site, add_student, admin, post_app, refusal, test_keys, with_server,
+}
 
 with scenarios, Keys, keys.KeyChecks = test_keys()
-
-fn post_app(name: Str) -> Reply {
-  admin().post("/apps", json.object().put("name", name).finish())
-}
 
 // Adds a school, an account and a student with this name, and returns the statuses.
 fn post_others(name: Str, code: Str, classroom: Int) -> List<Int> {
@@ -30,14 +28,6 @@ test "an app can't be entered again in another case, or with a space at either e
     }
 
     for other in ["Math 2", "Ma th"] { expect post_app(other).status() == 201 }
-  })
-}
-
-test "of two spellings of an app that are sent at once, one is added" {
-  with_server(() => {
-    replies = tasks.map(["Art", "art"], name => post_app(name))
-    expect replies.map(reply => reply.status()).sorted() == [201, 409]
-    expect replies.any(reply => reply.contains("name_taken"))
   })
 }
 

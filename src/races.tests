@@ -1,15 +1,28 @@
-// Transfers that are accepted at the same time as other changes, or while things fail.
+// Every test of requests that are sent at the same time, or while things fail. The script
+// test/handing_back.py also races two real servers.
 import keys
 import tasks
 import server/scenarios
 import server/test_db
 import ./district {
   accept_cart, accept_tablets, add_app, add_cart, add_site, add_student, add_tablet, admin, buy,
-  created, held, lend, mark, offer_cart, offer_tablets, post_tablet, set_apps, test_keys, users_of,
-  with_server,
+  created, give, held, lend, mark, offer_cart, offer_tablets, post_app, post_tablet, set_apps,
+  test_keys, users_of, with_server,
 }
 
 with scenarios, Keys, keys.KeyChecks = test_keys()
+
+// ## Seats
+
+test "when three schools ask for the district's last seat at once, one gets it" {
+  with_server(() => {
+    last = buy(add_app("Math"), :district, 1)
+    sites = ["LIN", "MAP", "OAK"].map(code => add_site(code))
+    ids = sites.map(site => add_tablet(add_cart(site.classroom, 1), "T{site.id}"))
+    statuses = tasks.map_index(3, i => give(sites[i].technician, ids[i], last).status())
+    expect statuses.sorted() == [204, 409, 409]
+  })
+}
 
 test "two schools that accept carts at once share the district's last three seats" {
   with_server(() => {
@@ -28,6 +41,17 @@ test "two schools that accept carts at once share the district's last three seat
     )
     expect statuses == [200, 200]
     expect admin().get("/licenses/{shared}").int_at("assigned") == 3
+  })
+}
+
+// ## Slots
+
+test "of four tablets that are registered at once, two get a cart's two slots" {
+  with_server(() => {
+    lincoln = add_site("LIN")
+    cart = add_cart(lincoln.classroom, 2)
+    statuses = tasks.map_index(4, i => post_tablet(lincoln.technician, cart, "T{i}").status())
+    expect statuses.sorted() == [201, 201, 409, 409]
   })
 }
 
@@ -64,64 +88,19 @@ test "tablets that are found, registered and accepted into a cart at once each g
   })
 }
 
-test "a tablet that's marked missing and offered at once is one or the other" {
+// ## Transfers
+
+test "a tablet that's offered to two schools at once is promised to one" {
   with_server(() => {
-    lincoln = add_site("LIN")
-    (tom, tablet) = (lincoln.technician, add_tablet(add_cart(lincoln.classroom, 1), "A"))
+    (lincoln, maple, oak) = (add_site("LIN"), add_site("MAP"), add_site("OAK"))
+    cart = add_cart(lincoln.classroom, 1)
+    tablet = add_tablet(cart, "A")
     statuses = tasks.map_index(2, i => {
-      if i == 0 { return mark(tom, tablet, "missing").status() }
-      offer_tablets(tom, [tablet], lincoln.id).status()
+      if i == 0 { return offer_cart(admin(), cart, maple.id).status() }
+      offer_tablets(lincoln.technician, [tablet], oak.id).status()
     })
 
-    is_missing = tom.get("/tablets/{tablet}").text_at("condition") == "missing"
-    expect statuses == if is_missing { [204, 409] } else { [409, 201] }
-  })
-}
-
-test "a student or a seat that's given as a tablet stops working doesn't stay on it" {
-  with_server(() => {
-    lincoln = add_site("LIN")
-    (tom, tablet) = (lincoln.technician, add_tablet(add_cart(lincoln.classroom, 1), "A"))
-    (ann, license) = (add_student(lincoln.classroom, "Ann"), buy(add_app("Math"), :district, 1))
-    (condition, delay) = (each("damaged", "missing"), 1ms * each(0, 1, 3))
-    statuses = tasks.map_index(3, i => {
-      if i == 0 {
-        scenarios.wait(delay)
-        return mark(tom, tablet, condition).status()
-      }
-
-      path = if i == 1 { "students/{ann}" } else { "licenses/{license}" }
-      tom.put("/tablets/{tablet}/{path}", "").status()
-    })
-
-    expect statuses[0] == 204 and statuses[1..].all(status => status is 204 | 409)
-    expect users_of(tom, tablet) == if statuses[1] == 204 { ["Ann (ended)"] } else { [] }
-    expect held(tablet).is_empty()
-  })
-}
-
-test "a tablet that's read as it's repaired and lent again shows who last had it at one moment" {
-  with_server(() => {
-    lincoln = add_site("LIN")
-    (tom, tablet) = (lincoln.technician, add_tablet(add_cart(lincoln.classroom, 1), "A"))
-    (ann, bo) = (add_student(lincoln.classroom, "Ann"), add_student(lincoln.classroom, "Bo"))
-    lend(tablet, ann)
-    expect mark(tom, tablet, "damaged").status() == 204
-
-    tasks.each_index(3, i => {
-      if i == 0 {
-        expect mark(tom, tablet, "working").status() == 204
-        lend(tablet, bo)
-        expect mark(tom, tablet, "missing").status() == 204
-        return
-      }
-
-      for _ in 0..3 {
-        shown = if i == 1 { tom.get("/tablets/{tablet}").body } else { tom.get("/tablets").body }
-        expect shown.contains("Ann") == shown.contains("damaged")
-        expect shown.contains("Bo") == shown.contains("missing")
-      }
-    })
+    expect statuses.sorted() == [201, 409]
   })
 }
 
@@ -140,28 +119,6 @@ test "a transfer that's accepted and canceled at once ends one way" {
 
     school_id = admin().get("/tablets/{tablet}").int_at("school_id")
     expect statuses == if school_id == maple.id { [200, 409] } else { [409, 204] }
-  })
-}
-
-test "a tablet that's marked damaged as it's accepted arrives damaged, or the report is refused" {
-  with_server(() => {
-    (lincoln, maple, math) = (add_site("LIN"), add_site("MAP"), add_app("Math"))
-    (cart, maples) = (add_cart(lincoln.classroom, 1), buy(math, :school(maple.id), 1))
-    set_apps(maple.classroom, [math])
-    (tablet, id) = (add_tablet(cart, "A"), created(offer_cart(admin(), cart, maple.id)))
-    delay = 1ms * each(0, 1, 3)
-    statuses = tasks.map_index(2, i => {
-      if i == 0 {
-        return accept_cart(maple.technician, id, maple.classroom).status()
-      }
-
-      scenarios.wait(delay)
-      mark(lincoln.teacher, tablet, "damaged").status()
-    })
-
-    outcome = admin().get("/transfers/{id}").text_at("tablets.0.outcome")
-    expect statuses == if outcome == "damaged" { [200, 204] } else { [200, 404] }
-    expect held(tablet) == if outcome == "damaged" { [] } else { [maples] }
   })
 }
 
@@ -231,6 +188,101 @@ fn snapshot() -> Text {
 fn summary(tablet: Int) -> Text {
   name = admin().get("/tablets/{tablet}").text_at("name")
   "{name} {held(tablet)} {users_of(admin(), tablet).join(", ")}"
+}
+
+// ## Conditions
+
+test "a tablet that's marked missing and offered at once is one or the other" {
+  with_server(() => {
+    lincoln = add_site("LIN")
+    (tom, tablet) = (lincoln.technician, add_tablet(add_cart(lincoln.classroom, 1), "A"))
+    statuses = tasks.map_index(2, i => {
+      if i == 0 { return mark(tom, tablet, "missing").status() }
+      offer_tablets(tom, [tablet], lincoln.id).status()
+    })
+
+    is_missing = tom.get("/tablets/{tablet}").text_at("condition") == "missing"
+    expect statuses == if is_missing { [204, 409] } else { [409, 201] }
+  })
+}
+
+test "a tablet that's marked damaged as it's accepted arrives damaged, or the report is refused" {
+  with_server(() => {
+    (lincoln, maple, math) = (add_site("LIN"), add_site("MAP"), add_app("Math"))
+    (cart, maples) = (add_cart(lincoln.classroom, 1), buy(math, :school(maple.id), 1))
+    set_apps(maple.classroom, [math])
+    (tablet, id) = (add_tablet(cart, "A"), created(offer_cart(admin(), cart, maple.id)))
+    delay = 1ms * each(0, 1, 3)
+    statuses = tasks.map_index(2, i => {
+      if i == 0 {
+        return accept_cart(maple.technician, id, maple.classroom).status()
+      }
+
+      scenarios.wait(delay)
+      mark(lincoln.teacher, tablet, "damaged").status()
+    })
+
+    outcome = admin().get("/transfers/{id}").text_at("tablets.0.outcome")
+    expect statuses == if outcome == "damaged" { [200, 204] } else { [200, 404] }
+    expect held(tablet) == if outcome == "damaged" { [] } else { [maples] }
+  })
+}
+
+test "a student or a seat that's given as a tablet stops working doesn't stay on it" {
+  with_server(() => {
+    lincoln = add_site("LIN")
+    (tom, tablet) = (lincoln.technician, add_tablet(add_cart(lincoln.classroom, 1), "A"))
+    (ann, license) = (add_student(lincoln.classroom, "Ann"), buy(add_app("Math"), :district, 1))
+    (condition, delay) = (each("damaged", "missing"), 1ms * each(0, 1, 3))
+    statuses = tasks.map_index(3, i => {
+      if i == 0 {
+        scenarios.wait(delay)
+        return mark(tom, tablet, condition).status()
+      }
+
+      path = if i == 1 { "students/{ann}" } else { "licenses/{license}" }
+      tom.put("/tablets/{tablet}/{path}", "").status()
+    })
+
+    expect statuses[0] == 204 and statuses[1..].all(status => status is 204 | 409)
+    expect users_of(tom, tablet) == if statuses[1] == 204 { ["Ann (ended)"] } else { [] }
+    expect held(tablet).is_empty()
+  })
+}
+
+test "a tablet that's read as it's repaired and lent again shows who last had it at one moment" {
+  with_server(() => {
+    lincoln = add_site("LIN")
+    (tom, tablet) = (lincoln.technician, add_tablet(add_cart(lincoln.classroom, 1), "A"))
+    (ann, bo) = (add_student(lincoln.classroom, "Ann"), add_student(lincoln.classroom, "Bo"))
+    lend(tablet, ann)
+    expect mark(tom, tablet, "damaged").status() == 204
+
+    tasks.each_index(3, i => {
+      if i == 0 {
+        expect mark(tom, tablet, "working").status() == 204
+        lend(tablet, bo)
+        expect mark(tom, tablet, "missing").status() == 204
+        return
+      }
+
+      for _ in 0..3 {
+        shown = if i == 1 { tom.get("/tablets/{tablet}").body } else { tom.get("/tablets").body }
+        expect shown.contains("Ann") == shown.contains("damaged")
+        expect shown.contains("Bo") == shown.contains("missing")
+      }
+    })
+  })
+}
+
+// ## Apps and needs
+
+test "of two spellings of an app that are sent at once, one is added" {
+  with_server(() => {
+    replies = tasks.map(["Art", "art"], name => post_app(name))
+    expect replies.map(reply => reply.status()).sorted() == [201, 409]
+    expect replies.any(reply => reply.contains("name_taken"))
+  })
 }
 
 test "a classroom's settings and its student are both needed, if they're sent apart at once" {

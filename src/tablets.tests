@@ -46,12 +46,3 @@ test "another school's carts and tablets are out of reach" {
     expect post_tablet(maple.technician, cart, "B").status() == 404
   })
 }
-
-test "of four tablets that are registered at once, two get a cart's two slots" {
-  with_server(() => {
-    lincoln = add_site("LIN")
-    cart = add_cart(lincoln.classroom, 2)
-    statuses = tasks.map_index(4, i => post_tablet(lincoln.technician, cart, "T{i}").status())
-    expect statuses.sorted() == [201, 201, 409, 409]
-  })
-}

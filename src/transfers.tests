@@ -67,17 +67,3 @@ test "what's on offer is held until the sender cancels or the receiver declines"
     expect offer_cart(tom, cart, maple.id).status() == 201
   })
 }
-
-test "a tablet that's offered to two schools at once is promised to one" {
-  with_server(() => {
-    (lincoln, maple, oak) = (add_site("LIN"), add_site("MAP"), add_site("OAK"))
-    cart = add_cart(lincoln.classroom, 1)
-    tablet = add_tablet(cart, "A")
-    statuses = tasks.map_index(2, i => {
-      if i == 0 { return offer_cart(admin(), cart, maple.id).status() }
-      offer_tablets(lincoln.technician, [tablet], oak.id).status()
-    })
-
-    expect statuses.sorted() == [201, 409]
-  })
-}

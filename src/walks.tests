@@ -24,18 +24,6 @@ fn layer(edit rng: Rng) -> Layer {
   }
 }
 
-// The apps that are drawn also decide which other needs are left out.
-fn set_needs(edit rng: Rng) -> Step {
-  (room, apps, chosen, student) =
-    (id(edit rng), some_ids(edit rng), some_ids(edit rng), rng.chance(0.5))
-  :set_needs(
-    room,
-    apps,
-    if apps.has(1) { none } else { chosen },
-    if apps.has(2) { none } else { student },
-  )
-}
-
 // Returns a step that isn't part of a transfer.
 fn change(edit rng: Rng) -> Step {
   match rng.below(16) {
@@ -48,7 +36,7 @@ fn change(edit rng: Rng) -> Step {
     7..=9 => :lend(which(edit rng), id(edit rng))
     10 => :hand_in(which(edit rng), id(edit rng))
     11 => :move_student(id(edit rng), id(edit rng))
-    12 => set_needs(edit rng)
+    12 => :set_needs(id(edit rng), some_ids(edit rng), some_ids(edit rng), rng.chance(0.5))
     13 => :replace(which(edit rng), id(edit rng))
     else => :configure(layer(edit rng), some_ids(edit rng))
   }
@@ -100,7 +88,23 @@ fn rough_round(edit rng: Rng) -> List<Step> {
 }
 
 // A walk takes about ten seconds.
-type Seed = Int where 0 <= it < 16
+const seeds = 16
+
+type Seed = Int where 0 <= it < seeds
+
+// Leaves the settings or the student out of some of a walk's needs. It has a generator of its own,
+// since one more draw from the walk's changes every later step, and may cost it acceptances.
+fn leave_out_needs(take steps: List<Step>, seed: Seed) -> List<Step> {
+  var rng = random.new(seeds + seed)
+  for edit step in steps {
+    if edit step is :set_needs(_, _, settings, student) {
+      if rng.chance(0.3) { settings = none }
+      if rng.chance(0.3) { student = none }
+    }
+  }
+
+  steps
+}
 
 test "the server agrees with the model over a long summer" (seed: Seed) {
   set_time_limit(10m)
@@ -108,7 +112,7 @@ test "the server agrees with the model over a long summer" (seed: Seed) {
   for _ in 0..12 { steps.append(round(edit rng)) }
 
   // A walk that's refused at every turn would show nothing.
-  play(steps, min_acceptances: 6)
+  play(leave_out_needs(steps, seed), min_acceptances: 6)
 }
 
 test "the server agrees with the model over a summer of damaged and missing tablets" (seed: Seed) {
@@ -119,5 +123,5 @@ test "the server agrees with the model over a summer of damaged and missing tabl
     if n % 2 == 1 { steps.push(:replace_student(1 + n % 3)) }
   }
 
-  play(steps, min_acceptances: 4)
+  play(leave_out_needs(steps, seed), min_acceptances: 4)
 }

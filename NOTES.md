@@ -1,7 +1,7 @@
 # Notes
 
 ## Open questions
-None.
+- Should an empty `limit`, as in `GET /tablets?limit=`, count as left out too? It has always got 400, and it's the one exception to that part of rule 13.
 
 ## Rules that must always hold
 1. A school's licenses never leave that school.
@@ -16,7 +16,7 @@ None.
 10. `last_students` never names a student who didn't have that tablet, or who has been removed.
 11. A tablet shows a caller the same `last_students` in a list as it does by itself.
 12. A tablet that stops working while students have it lists exactly those students, to those who may see them, whatever else was being sent at that moment.
-13. No request succeeds with one of its query parameters ignored, apart from `GET /healthz`. A parameter that a route takes, sent with an empty value, counts as left out.
+13. No request succeeds with one of its query parameters ignored, apart from `GET /healthz`. A parameter that a route takes, sent with an empty value, counts as left out, except that an empty `limit` gets 400.
 14. A classroom loses a need only by a request that sends that field.
 
 ## Other rules

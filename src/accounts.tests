@@ -1,6 +1,7 @@
 import keys
 import server/scenarios
-import ./district { add_person, add_school, admin, refusal, test_keys, with_server }
+import ./district { add_person, add_school, admin, refusal, test_keys, with_server, with_token }
+import ./fixtures { two_rooms }
 
 with scenarios, Keys, keys.KeyChecks = test_keys()
 
@@ -31,5 +32,17 @@ test "everyone but an admin belongs to a school, whose technician sees its accou
     expect admin().get("/accounts").int_at("items.size") == 3
     expect tom.client.get("/accounts").int_at("items.size") == 1
     expect tess.client.get("/accounts").status() == 403
+  })
+}
+
+test "a token is replaced each time that it's asked for, even with the same idempotency key" {
+  with_server(() => {
+    path = "/accounts/{two_rooms().lincoln.teacher_id}/token"
+    with_key = admin().with_header("idempotency-key", "k")
+    (first, second) = (with_key.post(path, ""), with_key.post(path, ""))
+    expect first.status() == 201 and second.status() == 201
+    expect with_token("first", first.text_at("token")).get("/tablets").status() == 401
+    expect with_token("second", second.text_at("token")).get("/tablets").status() == 200
+    expect refusal(admin().post("/accounts/1/token", "")) == "409 first_admin"
   })
 }

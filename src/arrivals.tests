@@ -5,6 +5,7 @@ import ./district {
   admin, buy, configure, created, effective, held, ids_at, lend, offer_cart, offer_tablets, refusal,
   post_tablet, set_apps, test_keys, users_of, with_id, with_server,
 }
+import ./fixtures { TwoRooms, two_rooms }
 
 with scenarios, Keys, keys.KeyChecks = test_keys()
 
@@ -128,5 +129,21 @@ test "within a school, licenses and local settings go along, and so do the new r
     expect accepted.json_at("tablets.0.kept_student_ids") == "[{bo}]"
     expect users_of(tom, tablet) == ["Ann (ended)", "Bo"]
     expect held(tablet) == [license] and effective(tom, tablet) == "text=large"
+  })
+}
+
+test "an acceptance is repeated for its key, until a tablet that it names is retired" {
+  with_server(() => {
+    TwoRooms { lincoln, maple, room_204, cart_1, a, .. } = two_rooms()
+    id = created(offer_cart(lincoln.technician, cart_1, maple.id))
+    with_key = maple.technician.with_header("idempotency-key", "k")
+    (first, repeat) = (accept_cart(with_key, id, room_204), accept_cart(with_key, id, room_204))
+    expect first.status() == 200 and repeat.status() == 200 and repeat.body == first.body
+    expect refusal(accept_cart(maple.technician, id, room_204)) == "409 not_pending"
+
+    expect admin().delete("/tablets/{a}").status() == 204
+    expect refusal(accept_cart(with_key, id, room_204)) == "409 already_done"
+    shown = lincoln.technician.get("/transfers/{id}")
+    expect shown.text_at("transfer.status") == "accepted" and shown.json_at("tablets") == "[]"
   })
 }

@@ -2,9 +2,10 @@ import json
 import keys
 import server/scenarios
 import ./district {
-  add_app, add_cart, add_classroom, add_site, add_tablet, admin, refusal, set_apps, test_keys,
-  with_server,
+  add_app, add_cart, add_classroom, add_site, add_tablet, admin, ids_at, refusal, set_apps,
+  test_keys, with_server,
 }
+import ./fixtures { TwoRooms, two_rooms }
 
 with scenarios, Keys, keys.KeyChecks = test_keys()
 
@@ -32,6 +33,17 @@ test "a classroom's teacher is from its own school, and can be taken off it" {
     expect maple.technician.put(path, `{"teacher_id":null}`).status() == 404
     expect lincoln.technician.put(path, `{"teacher_id":null}`).status() == 204
     expect lincoln.teacher.get("/classrooms").int_at("items.size") == 0
+  })
+}
+
+test "a technician can't be a classroom's teacher, and sending no teacher_id leaves it with none" {
+  with_server(() => {
+    TwoRooms { lincoln, a, .. } = two_rooms()
+    (tom, path) = (lincoln.technician, "/classrooms/{lincoln.classroom}/teacher")
+    expect tom.put(path, district.with_id("teacher_id", lincoln.technician_id)).status() == 404
+    expect ids_at(lincoln.teacher.get("/tablets"), "items") == [a]
+    expect tom.put(path, `{}`).status() == 204
+    expect lincoln.teacher.get("/tablets").json_at("items") == "[]"
   })
 }
 

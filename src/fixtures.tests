@@ -53,3 +53,27 @@ pub fn full_cart() -> FullCart {
   lend(start.b, start.ann)
   start
 }
+
+// Lincoln has rooms 101 and 102, and its teacher has room 101. Cart 1 is in room 101 with tablet A,
+// and cart 2 is in room 102 with tablet B. Each has two slots. Ann is in room 101, and Bo in room
+// 102. Maple has room 204. There are no apps, and no tablet is lent.
+pub data TwoRooms {
+  lincoln: Site,
+  maple: Site,
+  room_102: Int,
+  room_204: Int,
+  cart_1: Int,
+  cart_2: Int,
+  a: Int,
+  b: Int,
+  bo: Int,
+}
+
+pub fn two_rooms() -> TwoRooms {
+  (lincoln, maple) = (add_site("LIN"), add_site("MAP"))
+  (room_102, room_204) = (add_classroom(lincoln, "102"), add_classroom(maple, "204"))
+  (cart_1, cart_2) = (add_cart(lincoln.classroom, 2), add_cart(room_102, 2))
+  (a, b) = (add_tablet(cart_1, "A"), add_tablet(cart_2, "B"))
+  (_, bo) = (add_student(lincoln.classroom, "Ann"), add_student(room_102, "Bo"))
+  TwoRooms { lincoln, maple, room_102, room_204, cart_1, cart_2, a, b, bo }
+}

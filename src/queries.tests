@@ -1,11 +1,11 @@
-// Query parameters that a route doesn't take.
+// The query parameters that a route takes, and those that it refuses.
 import keys
 import server/scenarios { Reply, anonymous }
 import server/test_db
 import ./district {
   admin, check_in, created, ids_at, offer_cart, outcomes, test_keys, users_of, with_id, with_server,
 }
-import ./fixtures { FullCart, full_cart }
+import ./fixtures { FullCart, TwoRooms, full_cart, two_rooms }
 
 with scenarios, Keys, keys.KeyChecks = test_keys()
 
@@ -130,5 +130,40 @@ test "each route still takes its own parameters" {
 
     expect admin().get("/apps?%6cimit=1&").int_at("items.size") == 1
     expect admin().get("/settings?").status() == 200
+  })
+}
+
+test "carts and students are filtered by classroom, within the caller's reach" {
+  with_server(() => {
+    TwoRooms { lincoln, maple, room_102, cart_2, bo, .. } = two_rooms()
+    for (list, expected) in [("/carts", cart_2), ("/students", bo)] {
+      target = "{list}?classroom_id={room_102}"
+      expect ids_at(lincoln.technician.get(target), "items") == [expected]
+      for outsider in [lincoln.teacher, maple.technician] {
+        reply = outsider.get(target)
+        expect reply.status() == 200 and reply.json_at("items") == "[]"
+      }
+    }
+  })
+}
+
+test "an empty parameter counts as left out, apart from limit" {
+  with_server(() => {
+    TwoRooms { lincoln, a, b, .. } = two_rooms()
+    for query in ["cart_id=", "serial=&condition=", "after="] {
+      expect ids_at(lincoln.technician.get("/tablets?{query}"), "items") == [a, b]
+    }
+
+    expect is_refused_for("limit", lincoln.technician.get("/tablets?limit="))
+  })
+}
+
+test "a refusal names the first unknown parameter, or one that's sent twice" {
+  with_server(() => {
+    tom = two_rooms().lincoln.technician
+    for (query, field) in [("y=1&x=1", "y"), ("cart_id=1&cart_id=2", "cart_id")] {
+      reply = tom.get("/tablets?{query}")
+      expect reply.status() == 400 and reply.text_at("field") == field
+    }
   })
 }

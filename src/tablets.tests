@@ -4,6 +4,7 @@ import server/scenarios { Reply, TestClient }
 import ./district {
   add_cart, add_site, add_tablet, admin, created, refusal, post_tablet, test_keys, with_server,
 }
+import ./fixtures { TwoRooms, two_rooms }
 
 with scenarios, Keys, keys.KeyChecks = test_keys()
 
@@ -44,5 +45,12 @@ test "another school's carts and tablets are out of reach" {
     expect maple.technician.get("/carts").int_at("items.size") == 0
     expect maple.technician.get("/tablets/{tablet}").status() == 404
     expect post_tablet(maple.technician, cart, "B").status() == 404
+  })
+}
+
+test "a serial that another school has registered is taken, in either case" {
+  with_server(() => {
+    TwoRooms { maple, room_204, .. } = two_rooms()
+    expect refusal(post_tablet(maple.technician, add_cart(room_204, 1), "a")) == "409 serial_taken"
   })
 }

@@ -14,7 +14,7 @@ import ./inspection { Condition, Outcome }
 import ./licensing { License, Owner }
 import ./placement { Slot }
 
-part access_transfers
+part access_assignments, access_transfers
 
 // ## Callers
 
@@ -391,101 +391,13 @@ fn assignments_in_reach(user: User) -> Editable<Assignments> {
   )
 }
 
-// They're read-only, so that every start and end gets its time from `next_times`.
+// These two are read-only, so that every start and end gets its time in access_assignments.stet.
 pub fn open_assignments(user: User) -> sql.Rows<Assignments> {
   assignments_in_reach(user).where("ended_at is null").read_only()
 }
 
-data NextTime is Row { tablet_id: Int, at: Moment }
-
-// The time to give a start or an end on each tablet, which is after all that it has so far. Reading
-// those also makes two requests about one tablet's students conflict, so that one runs again after
-// the other. now() won't do: it's when the transaction began, perhaps before one that it waited
-// for. Sealed assignments are left out, so that a time can't give them away.
-fn next_times() -> sql.Rows<NextTime> {
-  """
-    select tablet.id as tablet_id, greatest(statement_timestamp(), (
-      select max(greatest(past.started_at, past.ended_at)) + interval '1 microsecond'
-      from {Assignments.rows()} past where past.tablet_id = tablet.id and not past.is_sealed)) as at
-    from {Tablets.rows()}
-    """
-}
-
-// It changes nothing if the student has the tablet already.
-pub fn start_assignment(
-  user: User,
-  tablet_id: Int,
-  student_id: Int,
-  school_id: Int,
-) -> sql.Statement {
-  """
-    insert into {assignments_in_reach(user)} (tablet_id, student_id, school_id, started_at)
-    values ({tablet_id}, {student_id}, {school_id},
-      (select next.at from {next_times()} next where next.tablet_id = {tablet_id}))
-    on conflict do nothing
-    """
-}
-
-// Ends those that are open, with one time for each tablet.
-fn end_together(rows: Editable<Assignments>) -> sql.Statement {
-  """
-    update {rows}
-    set ended_at = (select next.at from {next_times()} next where next.tablet_id = assignment.tablet_id)
-    where ended_at is null
-    """
-}
-
-pub fn end_assignment(user: User, tablet_id: Int, student_id: Int) -> sql.Statement {
-  end_together(
-    assignments_in_reach(user).where("tablet_id = {tablet_id} and student_id = {student_id}")
-  )
-}
-
-pub fn end_all_assignments(user: User, tablet_id: Int) -> sql.Statement {
-  end_together(assignments_in_reach(user).where("tablet_id = {tablet_id}"))
-}
-
-pub fn end_assignments_outside(user: User, tablet_ids: [Int], classroom_id: Int) -> sql.Statement {
-  end_together(assignments_in_reach(user).where("""
-    tablet_id = any({tablet_ids}) and student_id not in (
-      select student.id from {students(user)} where student.classroom_id = {classroom_id})
-    """))
-}
-
-// It leaves out the assignment's id, since the gaps between ids would count the sealed ones.
-pub data Usage is Json, Row {
-  tablet_id: Int,
-  student_id: Int,
-  student_name: Text,
-  started_at: Moment,
-  ended_at: Moment?,
-}
-
-// Who has had each tablet. A teacher sees only who has it now.
-pub fn usage(user: User) -> sql.Rows<Usage> {
-  rows = if user.reach is :own_classrooms(_) {
-    open_assignments(user)
-  } else {
-    assignments_in_reach(user).read_only()
-  }
-
-  """
-    select tablet_id, student_id, student.name as student_name, started_at, ended_at
-    from {rows} join {Students.rows()} on student.id = assignment.student_id
-    """
-}
-
-pub data LastStudent is Json, Row { student_id: Int, student_name: Text, ended_at: Moment }
-pub data LastUse is Row { tablet_id: Int, student: LastStudent }
-
-// Each tablet's assignments that ended last. Those that one request ended tie. Only the ones in
-// reach are ranked, so a sealed one can't push another out.
-pub fn last_uses(manager: Manager, tablet_ids: [Int]) -> sql.Rows<LastUse> {
-  """
-    select tablet_id, student_id, student_name, ended_at
-    from (
-      select *, rank() over (partition by tablet_id order by ended_at desc) as recency
-      from {usage(manager.user)} where tablet_id = any({tablet_ids}) and ended_at is not null) ended
-    where recency = 1
-    """
+// A teacher sees only who has a tablet now.
+fn visible_assignments(user: User) -> sql.Rows<Assignments> {
+  if user.reach is :own_classrooms(_) { return open_assignments(user) }
+  assignments_in_reach(user).read_only()
 }

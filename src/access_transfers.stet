@@ -143,29 +143,12 @@ pub fn incoming_seats(offer: Incoming) -> Editable<Seats> {
   Seats.rows().restrict_to("tablet_id in (select id from {offer.tablets()})")
 }
 
-pub fn end_assignments(offer: Incoming, tablet_ids: [Int]) -> sql.Statement {
-  end_together(
-    Assignments.rows().where(
-      "tablet_id in (select tablet.id from {offer.tablets()} where tablet.id = any({tablet_ids}))"
-    )
-  )
-}
-
 // These stay at the sending school. They're no longer on offer, so the other statements skip them.
 pub fn leave_missing(offer: Incoming, tablet_ids: [Int]) -> sql.Statement {
   """
     update {offer.tablets()}
     set condition = 'missing', cart_id = null, slot = null, transfer_id = null
     where id = any({tablet_ids})
-    """
-}
-
-pub fn seal_assignments(offer: Incoming) -> sql.Statement {
-  """
-    update {Assignments.rows()}
-    set is_sealed = true, ended_at = coalesce(
-      ended_at, (select next.at from {next_times()} next where next.tablet_id = assignment.tablet_id))
-    where not is_sealed and tablet_id in (select tablet.id from {offer.tablets()})
     """
 }
 

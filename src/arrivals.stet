@@ -149,7 +149,7 @@ fn places_in_cart(
   Places { classroom, cart_id, slots: free[..needed] }
 }
 
-data Use is Row { tablet_id: Int, student_id: Int }
+data KeptAssignment is Row { tablet_id: Int, student_id: Int }
 
 // `plans` is for the missing tablets too, whose licenses the reply leaves out.
 data Decision { arrival: Arrival, plans: List<TabletPlan> }
@@ -198,7 +198,7 @@ fn work_out(manager: Manager, edit tx: Tx, incoming: Incoming, to: CheckIn) -> D
 
   // A student keeps a working tablet that comes to their own classroom. These are the rows that the
   // technician could see anyway, so there are none if the tablets come from another school.
-  kept = tx.all<Use>("""
+  kept = tx.all<KeptAssignment>("""
     select tablet_id, student_id
     from {access.open_assignments(manager.user)} join {access.students(manager.user)} on student.id = student_id
     where tablet_id = any({working_ids}) and student.classroom_id = {classroom.id} order by student_id
@@ -216,8 +216,8 @@ fn work_out(manager: Manager, edit tx: Tx, incoming: Incoming, to: CheckIn) -> D
       condition: arriving[i].condition,
       licenses: plans[i].licenses,
       kept_student_ids: kept
-        .filter(use => use.tablet_id == arriving[i].id)
-        .map(use => use.student_id),
+        .filter(each => each.tablet_id == arriving[i].id)
+        .map(each => each.student_id),
     }),
     missing_ids: missing.map(tablet => tablet.id).sorted(),
   }
@@ -239,10 +239,10 @@ fn inspect(offered: [IncomingTablet], report: Report) -> List<IncomingTablet> {
 fn carry_out(manager: Manager, edit tx: Tx, incoming: Incoming, arrival: Arrival) {
   damaged_ids =
     arrival.tablets.filter(tablet => tablet.condition is :damaged).map(tablet => tablet.id.value)
-  tx.execute(access.end_assignments(incoming, damaged_ids + arrival.missing_ids))
+  tx.execute(access.end_assignments_of_incoming(incoming, damaged_ids + arrival.missing_ids))
   tx.execute(access.leave_missing(incoming, arrival.missing_ids))
   if incoming.changes_school() {
-    tx.execute(access.seal_assignments(incoming))
+    tx.execute(access.seal_assignments_of_incoming(incoming))
     tx.execute(access.clear_local_settings(incoming))
   }
 
@@ -257,5 +257,7 @@ fn carry_out(manager: Manager, edit tx: Tx, incoming: Incoming, arrival: Arrival
 
   // From here on, they're the technician's own tablets.
   arrived_ids = arrival.tablets.map(tablet => tablet.id.value)
-  tx.execute(access.end_assignments_outside(manager.user, arrived_ids, arrival.classroom_id))
+  tx.execute(
+    access.end_assignments_outside_classroom(manager.user, arrived_ids, arrival.classroom_id)
+  )
 }

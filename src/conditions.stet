@@ -53,7 +53,7 @@ fn mark_missing(manager: Manager, edit tx: Tx, tablet: Tablet) {
 
 fn take_out_of_use(user: User, edit tx: Tx, id: Int) {
   tx.execute(access.free_shared_seats(user, id))
-  tx.execute(access.end_all_assignments(user, id))
+  tx.execute(access.end_assignments_of_tablet(user, id))
 }
 
 // ## Back in use

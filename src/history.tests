@@ -11,18 +11,18 @@ import ./inspection { Condition }
 
 with scenarios, Keys, keys.KeyChecks = test_keys()
 
-data Use is Json { student_id: Int, started_at: Moment, ended_at: Moment? }
+data Assignment is Json { student_id: Int, started_at: Moment, ended_at: Moment? }
 
-fn history(client: TestClient, tablet: Int) -> List<Use> {
-  json.decode<List<Use>>(client.get("/tablets/{tablet}/students").json_at("items"))
+fn history(client: TestClient, tablet: Int) -> List<Assignment> {
+  json.decode<List<Assignment>>(client.get("/tablets/{tablet}/students").json_at("items"))
 }
 
 // Returns each start and end, by the position of its assignment and whether it's the end.
-fn times(uses: [Use]) -> Map<(Int, Bool), Moment> {
+fn times(assignments: [Assignment]) -> Map<(Int, Bool), Moment> {
   var found = Map<(Int, Bool), Moment>()
-  for i, use in uses {
-    found[(i, false)] = use.started_at
-    if use.ended_at is some(at) { found[(i, true)] = at }
+  for i, each in assignments {
+    found[(i, false)] = each.started_at
+    if each.ended_at is some(at) { found[(i, true)] = at }
   }
 
   found
@@ -40,7 +40,7 @@ fn expect_in_order(tablet: Int, request: fn()) {
   expect added.all(at => at == added[0] and earlier.values().all(each => each < at))
 
   // If it stopped working while students had it, it lists exactly those.
-  holders = before.filter(use => use.ended_at is none).map(use => use.student_id).sorted()
+  holders = before.filter(each => each.ended_at is none).map(each => each.student_id).sorted()
   shown = admin().get("/tablets/{tablet}")
   if shown.text_at("condition") != "working" and not holders.is_empty() {
     expect holders == List.filled_by(

@@ -41,7 +41,9 @@ const the_district = 3
 fn shared_license(app: Int, owner: Int) -> Int { (app - 1) * 3 + owner }
 
 data License { buyer: Buyer, purchased: Int }
-data Use { student: Int, ended_in: Int? = none }  // It's the number of the step that ended it.
+
+// It's the number of the step that ended it.
+data Assignment { student: Int, ended_in: Int? = none }
 data Room { apps: Set<Int> = Set(), keys: Set<Int> = Set(), needs_student: Bool = false }
 
 // A layer of settings, and whose it is.
@@ -58,9 +60,9 @@ data Tablet {
   slot: Int,
   state: State = :working,
   last_seen: LastSeen? = none,
-  seats: Map<Int, Int> = Map(),  // Its license for each app
-  uses: List<Use> = [],          // Those since it came to its school
-  sealed: List<Use> = [],
+  seats: Map<Int, Int> = Map(),        // Its license for each app
+  assignments: List<Assignment> = [],  // Those since it came to its school
+  sealed: List<Assignment> = [],
 }
 
 data Offer { id: Int, from: Int, to: Int, cart: Int?, tablets: List<Int> }
@@ -79,9 +81,9 @@ data Model {
   steps_taken: Int = 0,
 }
 
-fn Use.is_over(self) -> Bool { @ended_in is not none }
+fn Assignment.is_over(self) -> Bool { @ended_in is not none }
 
-fn Use.end(edit self, step: Int) {
+fn Assignment.end(edit self, step: Int) {
   if not @is_over() { @ended_in = step }
 }
 
@@ -302,23 +304,24 @@ fn outcome_of(state: State) -> Text {
 // `path`.
 fn Model.arrive(edit self, tablet: Which, before: [Int], offer: Offer, reply: Reply, path: Str) {
   if offer.from != offer.to {
-    for edit use in @tablets[tablet].uses { use.end(@steps_taken) }
-    @tablets[tablet].sealed.append(@tablets[tablet].uses)
-    @tablets[tablet].uses.clear()
+    for edit each in @tablets[tablet].assignments { each.end(@steps_taken) }
+    @tablets[tablet].sealed.append(@tablets[tablet].assignments)
+    @tablets[tablet].assignments.clear()
     _ = @keys_in.swap_remove(:local(tablet))
     @tablets[tablet].seats.retain((app, license) => license != shared_license(app, offer.from))
   }
 
   room = @room(tablet)
-  for edit use in @tablets[tablet].uses {
-    if @room_of_student[use.student] != room { use.end(@steps_taken) }
+  for edit each in @tablets[tablet].assignments {
+    if @room_of_student[each.student] != room { each.end(@steps_taken) }
   }
 
   kept = @held(tablet)
   @license(tablet)
 
-  students =
-    @tablets[tablet].uses.filter(use => not use.is_over()).map(use => @id_of_student[use.student])
+  students = @tablets[tablet].assignments
+    .filter(each => not each.is_over())
+    .map(each => @id_of_student[each.student])
   expect reply.int_at("{path}.id") == @tablets[tablet].id
   expect reply.text_at("{path}.condition") == "{@tablets[tablet].state}"
   expect reply.json_at("{path}.kept_student_ids") == json.encode(students.sorted())
@@ -358,7 +361,7 @@ fn Model.stop_working(edit self, tablet: Which, state: State) {
     _ = @tablets[tablet].seats.swap_remove(app)
   }
 
-  for edit use in @tablets[tablet].uses { use.end(@steps_taken) }
+  for edit each in @tablets[tablet].assignments { each.end(@steps_taken) }
   if state is :missing {
     @tablets[tablet].last_seen = LastSeen { school: @school(tablet), name: @name(tablet) }
     @tablets[tablet].cart = 0
@@ -485,15 +488,15 @@ fn Model.lend(edit self, tablet: Which, student: Int) {
     (not @is_working(tablet), "409 not_working"),
     (is_elsewhere, "409 other_school"),
   ]) {
-    _ = @tablets[tablet].uses.push_unique(Use { student })
+    _ = @tablets[tablet].assignments.push_unique(Assignment { student })
   }
 }
 
 fn Model.hand_in(edit self, tablet: Which, student: Int) {
   reply = @keeper(tablet).delete("{@path(tablet)}/students/{@id_of_student[student]}")
-  at = @tablets[tablet].uses.find(Use { student })
+  at = @tablets[tablet].assignments.find(Assignment { student })
   _ = succeeds_unless(reply, [(at is none, "404")])
-  if at is some(i) { @tablets[tablet].uses[i].end(@steps_taken) }
+  if at is some(i) { @tablets[tablet].assignments[i].end(@steps_taken) }
 }
 
 fn Model.move_student(edit self, student: Int, room: Int) {
@@ -514,8 +517,8 @@ fn Model.enroll(edit self, student: Int, room: Int) {
 fn Model.replace_student(edit self, student: Int) {
   expect admin().delete("/students/{@id_of_student[student]}").status() == 204
   for edit tablet in @tablets {
-    tablet.uses.retain(use => use.student != student)
-    tablet.sealed.retain(use => use.student != student)
+    tablet.assignments.retain(each => each.student != student)
+    tablet.sealed.retain(each => each.student != student)
   }
 
   @enroll(student, @room_of_student[student])
@@ -524,7 +527,9 @@ fn Model.replace_student(edit self, student: Int) {
 fn Model.lacks_student(self, tablet: Which) -> Bool {
   room = @room(tablet)
   @rooms[room].needs_student
-    and @tablets[tablet].uses.all(use => use.is_over() or @room_of_student[use.student] != room)
+    and @tablets[tablet].assignments.all(
+      each => each.is_over() or @room_of_student[each.student] != room
+    )
 }
 
 // ## Settings and needs
@@ -601,9 +606,9 @@ fn Model.compare(self) {
   }
 
   for i in 0..4 { @compare_tablet(i) }
-  @compare_last_students(admin(), tablet => tablet.sealed + tablet.uses)
+  @compare_last_students(admin(), tablet => tablet.sealed + tablet.assignments)
   for site in @sites {
-    @compare_last_students(site.technician, tablet => tablet.uses)
+    @compare_last_students(site.technician, tablet => tablet.assignments)
   }
 
   expect json.decode<List<Stock>>(admin().get("/licenses").json_at("items"))
@@ -635,15 +640,15 @@ fn Model.compare_tablet(self, i: Which) {
   expect held(tablet.id) == @held(i)
   expect effective(@keeper(i), tablet.id)
     == ids.filter_map(key => @setting(i, key).map(value => "k{key}={value}")).join(" ")
-  expect users_of(@keeper(i), tablet.id) == names(tablet.uses)
-  expect users_of(admin(), tablet.id) == names(tablet.sealed + tablet.uses)
+  expect users_of(@keeper(i), tablet.id) == names(tablet.assignments)
+  expect users_of(admin(), tablet.id) == names(tablet.sealed + tablet.assignments)
 }
 
 data Named is Json { student_id: Int, student_name: Text }
 data Listed is Json { id: Int, last_students: List<Named>? = none }
 
-// `history` returns the uses of a tablet that this manager may know of.
-fn Model.compare_last_students(self, manager: TestClient, history: fn(Tablet) -> List<Use>) {
+// `history` returns the assignments of a tablet that this manager may know of.
+fn Model.compare_last_students(self, manager: TestClient, history: fn(Tablet) -> List<Assignment>) {
   page = manager.get("/tablets")
   for n, shown in json.decode<List<Listed>>(page.json_at("items")) {
     tablet = @tablets.first_where(each => each.id == shown.id) else panic("it was retired")
@@ -652,11 +657,13 @@ fn Model.compare_last_students(self, manager: TestClient, history: fn(Tablet) ->
       continue
     }
 
-    uses = history(tablet)
-    latest = uses.filter_map(use => use.ended_in).max()
-    named = uses
-      .filter(use => use.ended_in == latest)
-      .map(use => Named { student_id: @id_of_student[use.student], student_name: "S{use.student}" })
+    assignments = history(tablet)
+    latest = assignments.filter_map(each => each.ended_in).max()
+    named = assignments.filter(each => each.ended_in == latest).map(each => Named {
+      student_id: @id_of_student[each.student],
+      student_name: "S{each.student}",
+    })
+
     expect shown.last_students == named.sorted_by(each => each.student_id)
     expect manager.get("/tablets/{tablet.id}").body == page.json_at("items.{n}")
   }
@@ -671,8 +678,12 @@ fn Model.compare_outcomes(self) {
   }
 }
 
-fn names(uses: [Use]) -> List<Text> {
-  uses.map(use => if use.is_over() { "S{use.student} (ended)" } else { "S{use.student}" })
+fn names(assignments: [Assignment]) -> List<Text> {
+  assignments.map(each => if each.is_over() {
+    "S{each.student} (ended)"
+  } else {
+    "S{each.student}"
+  })
 }
 
 // ## Tests

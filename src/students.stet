@@ -6,7 +6,7 @@ import server/db { Page, Tx }
 import server/http { Created }
 import server/row
 import server/verbs { Verbs }
-import ./access { Manager, Usage, User }
+import ./access { Assignment, Manager, User }
 import ./api { Added, Name, Paging }
 import ./classrooms
 import ./tablets
@@ -16,7 +16,7 @@ pub fn add_routes(edit router: http.Router<Text>) {
   router.change("POST /students", create_student)
   router.change("PUT /students/:id/classroom", move_student)
   router.change("DELETE /students/:id", remove_student)
-  router.query("GET /tablets/:id/students", list_usage)
+  router.query("GET /tablets/:id/students", list_assignments)
   router.change("PUT /tablets/:id/students/:student_id", assign)
   router.change("DELETE /tablets/:id/students/:student_id", unassign)
 }
@@ -73,10 +73,10 @@ fn check_same_school(student: Student, school_id: Int) {
 
 // ## Assignments
 
-fn list_usage(user: User, edit tx: Tx, id: Int, paging: Paging) -> Page<Usage> {
+fn list_assignments(user: User, edit tx: Tx, id: Int, paging: Paging) -> Page<Assignment> {
   _ = tablets.find(user, edit tx, id)
-  tx.page<Usage>(
-    access.usage(user).where("tablet_id = {id}"),
+  tx.page<Assignment>(
+    access.assignments(user).where("tablet_id = {id}"),
     "started_at, student_id",
     paging.page(),
   )
@@ -91,5 +91,5 @@ fn assign(user: User, edit tx: Tx, id: Int, student_id: Int) {
 }
 
 fn unassign(user: User, edit tx: Tx, id: Int, student_id: Int) {
-  tx.must_change(access.end_assignment(user, id, student_id))
+  tx.must_change(access.end_assignment_of_student(user, id, student_id))
 }

@@ -6,7 +6,7 @@ import sql { Row }
 import server/db { Page, Tx }
 import server/http { Created }
 import server/verbs { Verbs }
-import ./access { Admin, LastStudent, LastUse, Manager, User }
+import ./access { Admin, LastAssignment, LastStudent, Manager, User }
 import ./api { Added, Paging }
 import ./carts { Cart }
 import ./classrooms
@@ -85,16 +85,17 @@ data TabletView is Json { tablet: Flat<Tablet>, last_students: List<LastStudent>
 fn views(user: User, edit tx: Tx, tablets: [Tablet]) -> List<TabletView> {
   ids = tablets.filter(tablet => tablet.condition is not :working).map(tablet => tablet.id)
   if user.manager() is some(manager) and not ids.is_empty() {
-    last_uses =
-      tx.all<LastUse>("select * from {access.last_uses(manager, ids)} order by student_id")
-    return with_last_students(tablets, last_uses)
+    ended_last = tx.all<LastAssignment>(
+      "select * from {access.last_assignments(manager, ids)} order by student_id"
+    )
+    return with_last_students(tablets, ended_last)
   }
 
   tablets.map(tablet => TabletView { tablet: Flat(tablet) })
 }
 
-// `last_uses` is about all of the tablets.
-fn with_last_students(tablets: [Tablet], last_uses: [LastUse]) -> List<TabletView> {
+// `ended_last` is about all of the tablets.
+fn with_last_students(tablets: [Tablet], ended_last: [LastAssignment]) -> List<TabletView> {
   claim result.size == tablets.size
 
   // One that isn't working lists exactly its own, in order, whichever others are shown with it.
@@ -104,25 +105,25 @@ fn with_last_students(tablets: [Tablet], last_uses: [LastUse]) -> List<TabletVie
         == if tablets[i].condition is :working {
           none
         } else {
-          some(last_uses.filter(use => use.tablet_id == tablets[i].id).map(use => use.student))
+          some(ended_last.filter(each => each.tablet_id == tablets[i].id).map(each => each.student))
         }
   }
 
   // It never names a student who only had another tablet.
   claim every i in 0..tablets.size {
-    (result[i].last_students else []).all(student => last_uses.has(LastUse {
+    (result[i].last_students else []).all(student => ended_last.has(LastAssignment {
       tablet_id: tablets[i].id,
       student,
     }))
   }
 
-  by_tablet = last_uses.group_by(use => use.tablet_id)
+  by_tablet = ended_last.group_by(each => each.tablet_id)
   tablets.map(tablet => TabletView {
     tablet: Flat(tablet),
     last_students: if tablet.condition is :working {
       none
     } else {
-      (by_tablet.get(tablet.id) else []).map(use => use.student)
+      (by_tablet.get(tablet.id) else []).map(each => each.student)
     },
   })
 }

@@ -76,13 +76,13 @@ def marked_damaged(lincoln, tablet, ann, others, ports):
         lincoln.call("PUT", f"/tablets/{tablet}/condition", {"condition": "damaged"})
 
     holders = [ann] + [student for student, is_left in zip(others, are_left) if is_left]
-    uses = history(lincoln, tablet)
-    assert last_students(lincoln, tablet) == holders, (holders, uses)
-    assert all(start < end for _, start, end in uses), uses
+    assignments = history(lincoln, tablet)
+    assert last_students(lincoln, tablet) == holders, (holders, assignments)
+    assert all(start < end for _, start, end in assignments), assignments
 
     # Each request has a time of its own, and only the last can have ended several.
-    times = {moment for _, start, end in uses for moment in [start, end]}
-    assert len(times) == 2 * len(uses) - len(holders) + 1, uses
+    times = {moment for _, start, end in assignments for moment in [start, end]}
+    assert len(times) == 2 * len(assignments) - len(holders) + 1, assignments
 
 
 with running_server(PORTS[0]), running_server(PORTS[1]):

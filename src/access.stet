@@ -79,7 +79,7 @@ pub Manager is verbs.Caller<Text> {
   checks = ["not a teacher"]
 
   fn admit(take by: SignedIn<Text>, _: (), edit tx: Tx) -> Manager {
-    look_up(edit tx, by).as_manager()
+    look_up(edit tx, by).manager() else fail not_for_teachers()
   }
 }
 
@@ -88,9 +88,7 @@ pub fn User.manager(self) -> Manager? {
   if @reach is :own_classrooms(_) { none } else { Manager { user: self } }
 }
 
-pub fn User.as_manager(self) -> Manager {
-  @manager() else fail error.forbidden("A teacher can't do this.")
-}
+pub fn not_for_teachers() -> error.Error { error.forbidden("A teacher can't do this.") }
 
 pub Admin is verbs.Caller<Text> {
   checks = ["not a teacher", "not a technician"]
@@ -263,6 +261,11 @@ pub fn taken_slots(user: User, cart_id: Int) -> sql.Statement<Slot> {
 // This is the only change that a teacher may make to a tablet's row.
 pub fn mark_damaged(user: User, id: Int) -> sql.Statement {
   "update {tablets_in_reach(user)} set condition = 'damaged' where id = {id}"
+}
+
+// A tablet that goes missing keeps its school and its name, and leaves its cart and any offer.
+pub fn mark_missing(lost: Editable<Tablets>) -> sql.Statement {
+  "update {lost} set condition = 'missing', cart_id = null, slot = null, transfer_id = null"
 }
 
 // ## Licenses

@@ -145,11 +145,7 @@ pub fn incoming_seats(offer: Incoming) -> Editable<Seats> {
 
 // These stay at the sending school. They're no longer on offer, so the other statements skip them.
 pub fn leave_missing(offer: Incoming, tablet_ids: [Int]) -> sql.Statement {
-  """
-    update {offer.tablets()}
-    set condition = 'missing', cart_id = null, slot = null, transfer_id = null
-    where id = any({tablet_ids})
-    """
+  mark_missing(offer.tablets().where("id = any({tablet_ids})"))
 }
 
 pub fn clear_local_settings(offer: Incoming) -> sql.Statement {

@@ -132,14 +132,7 @@ data NewTablet is Json { serial: Serial, cart_id: Int, slot: Slot? = none }
 
 fn register(manager: Manager, edit tx: Tx, new: NewTablet) -> Created<Added> {
   cart = carts.find(manager.user, edit tx, new.cart_id)
-  free = carts.free_slots(manager, edit tx, cart)
-  slot = new.slot else free.first() else fail error.conflict("The cart is full.", code: "no_room")
-  error.check(slot <= cart.slots, "The cart has only {cart.slots} slots.")
-  if not free.has(slot) {
-    fail error.conflict("That slot has a tablet.", code: "slot_taken")
-  }
-
-  name = name_in(manager.user, edit tx, cart, slot)
+  Spot { slot, name } = pick_spot(manager, edit tx, cart, new.slot)
   added = tx.execute_one<Added>("""
     insert into {access.managed_tablets(manager)} (serial, name, school_id, cart_id, slot)
     values ({new.serial.upper_ascii()}, {name}, {cart.school_id}, {cart.id}, {slot})
@@ -148,9 +141,21 @@ fn register(manager: Manager, edit tx: Tx, new: NewTablet) -> Created<Added> {
   Created(added else fail error.conflict("That serial is registered.", code: "serial_taken"))
 }
 
-pub fn name_in(user: User, edit tx: Tx, cart: Cart, slot: Slot) -> Text {
-  classroom = classrooms.find(user, edit tx, cart.classroom_id)
-  placement.tablet_name(schools.find(edit tx, cart.school_id).code, classroom.code, cart.id, slot)
+// A free slot of a cart, and the name that a tablet has there.
+pub data Spot { slot: Slot, name: Text }
+
+// Picks the slot that's wanted, or else the lowest free one.
+pub fn pick_spot(manager: Manager, edit tx: Tx, cart: Cart, wanted: Slot? = none) -> Spot {
+  free = carts.free_slots(manager, edit tx, cart)
+  slot = wanted else free.first() else fail error.conflict("The cart is full.", code: "no_room")
+  error.check(slot <= cart.slots, "The cart has only {cart.slots} slots.")
+  if not free.has(slot) {
+    fail error.conflict("That slot has a tablet.", code: "slot_taken")
+  }
+
+  classroom = classrooms.find(manager.user, edit tx, cart.classroom_id)
+  school = schools.find(edit tx, cart.school_id)
+  Spot { slot, name: placement.tablet_name(school.code, classroom.code, cart.id, slot) }
 }
 
 // This also erases what other schools recorded about the tablet, so it's for an admin.

@@ -18,7 +18,7 @@ pub data Equipment {
   has_student: Bool,
 }
 
-pub data Verdict is Json { is_ready: Bool, lacks: Lacks }
+pub data Verdict { is_ready: Bool, lacks: Lacks }
 
 pub fn judge(needs: Needs, tablet: Equipment) -> Verdict {
   // It's ready exactly when it's working and has everything.

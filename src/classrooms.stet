@@ -23,9 +23,10 @@ pub fn add_routes(edit router: http.Router<Text>) {
 pub data Classroom is Json, Row { id: Int, school_id: Int, code: Text, teacher_id: Int? }
 
 pub fn find(user: User, edit tx: Tx, id: Int) -> Classroom {
-  tx.find<Classroom>(access.classrooms(user), id)
-    else fail error.not_found("There's no such classroom.")
+  tx.find<Classroom>(access.classrooms(user), id) else fail no_such_classroom()
 }
+
+fn no_such_classroom() -> error.Error { error.not_found("There's no such classroom.") }
 
 fn list_classrooms(user: User, edit tx: Tx, paging: Paging) -> Page<Classroom> {
   tx.page<Classroom>(access.classrooms(user), "id", paging.page())
@@ -49,7 +50,7 @@ fn set_teacher(manager: Manager, edit tx: Tx, id: Int, new: Teaching) {
   if new.teacher_id is some(teacher_id) {
     teachers =
       access.accounts(manager).where("role = 'teacher' and school_id = {classroom.school_id}")
-    _ = tx.find<Added>(teachers, teacher_id)
+    _ = tx.one<Int>("select id from {teachers} where id = {teacher_id}")
       else fail error.not_found("This school has no such teacher.")
   }
 
@@ -86,10 +87,9 @@ NewNeeds is Json { null_is_none = false }
 data NeededApp is Row { classroom_id: Int, app_id: Int }
 
 fn set_needs(manager: Manager, edit tx: Tx, id: Int, new: NewNeeds) {
-  _ = find(manager.user, edit tx, id)
+  current = tx.find<OtherNeeds>(access.classrooms(manager.user), id) else fail no_such_classroom()
   apps.check_exist(edit tx, new.app_ids)
 
-  current = error.found(tx.find<OtherNeeds>(access.classrooms(manager.user), id))
   keys = Set.of(new.settings else current.needed_settings).keys()
   tx.must_change("""
     update {access.managed_classrooms(manager)}

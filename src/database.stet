@@ -1,11 +1,14 @@
-// The tables, with the constraints and rules that hold whichever route writes to them.
+// The tables, with the constraints and rules that hold whichever route writes to them. The steps
+// are a history, so two rules have since been replaced, and are marked "Dropped below". Every
+// other rule is in force.
 import server/db
 import server/db_rules
 import server/idempotency_sql
 
 pub type Migrations {}
 
-// To change a table, add a step at the end. Never edit one that has run.
+// To change a table, add a step at the end. Never edit one that has run. A step is `ignorable`
+// if a build from before it can still run on the database, as when it kept that rule already.
 pub Migrations is db.Schema {
   steps = [
     db.app_id("25e8743178b541db"),
@@ -208,7 +211,7 @@ pub Migrations is db.Schema {
         """,
     ),
     db_rules.on_update("transfers_end_once", "transfer", "old.status = 'pending'"),
-    // The builds from before these three rules keep them too.
+    // Dropped below. tablets_move_if_accepted_or_missing is in force in its place.
     db_rules.on_update(
       "tablets_move_when_accepted",
       "tablet",
@@ -229,6 +232,7 @@ pub Migrations is db.Schema {
             where id = old.transfer_id and status = 'accepted' and to_school_id = new.school_id)
         """,
     ).ignorable(),
+    // Dropped below. receiver_accepts_all_that_arrives is in force in its place.
     db_rules.on_update(
       "receiver_accepts_it_all",
       "transfer",
@@ -243,8 +247,8 @@ pub Migrations is db.Schema {
             where transfer_item.transfer_id = new.id and tablet.school_id <> new.to_school_id))
         """,
     ).ignorable(),
-    // Without these, a write could get around those three by naming a transfer that has been
-    // accepted already. Earlier builds keep them too.
+    // A tablet or a cart may move once its transfer is accepted. The next three rules stop a write
+    // from moving one by naming a transfer that was accepted without it.
     db_rules.on_insert("transfers_begin_pending", "transfer", "new.status = 'pending'").ignorable(),
     db_rules.on_update(
       "tablets_join_pending_transfers",
@@ -341,7 +345,8 @@ pub Migrations is db.Schema {
         """,
     ),
     db_rules.drop("receiver_accepts_it_all"),
-    // This comes after that rule, so that an older build can't accept one more without outcomes.
+    // This comes after receiver_accepts_all_that_arrives, so that an older build can't accept one
+    // more transfer without outcomes.
     db.step(
       "fill_outcome",
       """

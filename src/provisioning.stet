@@ -15,7 +15,7 @@ pub fn add_routes(edit router: http.Router<Text>) {
 }
 
 pub data Candidate { id: Int, is_working: Bool }
-pub data TabletPlan is Json { tablet_id: Int, licenses: Plan }
+pub data TabletPlan { tablet_id: Int, licenses: Plan }
 
 // Plans for these tablets to be in the classroom, in the same order. `holdings` is what they hold,
 // which has to include any license that's for one of the classroom's apps, or has to be released.

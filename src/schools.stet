@@ -19,7 +19,7 @@ pub fn find(edit tx: Tx, id: Int) -> School {
 
 // Fails with 404 unless it's the manager's own school, or the manager is an admin.
 pub fn check_managed(manager: Manager, edit tx: Tx, id: Int) {
-  _ = error.found(tx.find<Added>(access.managed_schools(manager), id))
+  _ = error.found(tx.one<Int>("select id from {access.managed_schools(manager)} where id = {id}"))
 }
 
 fn list_schools(_: User, edit tx: Tx, paging: Paging) -> Page<School> {

@@ -98,7 +98,7 @@ fn views(user: User, edit tx: Tx, tablets: [Tablet]) -> List<TabletView> {
 fn with_last_students(tablets: [Tablet], ended_last: [LastAssignment]) -> List<TabletView> {
   claim result.size == tablets.size
 
-  // One that isn't working lists exactly its own, in order, whichever others are shown with it.
+  // One that isn't working lists exactly its own, in order, and never another tablet's.
   claim every i in 0..tablets.size {
     result[i].tablet == Flat(tablets[i])
       and result[i].last_students
@@ -107,14 +107,6 @@ fn with_last_students(tablets: [Tablet], ended_last: [LastAssignment]) -> List<T
         } else {
           some(ended_last.filter(each => each.tablet_id == tablets[i].id).map(each => each.student))
         }
-  }
-
-  // It never names a student who only had another tablet.
-  claim every i in 0..tablets.size {
-    (result[i].last_students else []).all(student => ended_last.has(LastAssignment {
-      tablet_id: tablets[i].id,
-      student,
-    }))
   }
 
   by_tablet = ended_last.group_by(each => each.tablet_id)

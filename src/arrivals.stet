@@ -9,7 +9,7 @@ import server/verbs { Verbs }
 import ./access { Holding, Incoming, IncomingTablet, Manager, Tablets, Technician }
 import ./carts
 import ./classrooms { Classroom }
-import ./inspection { Condition, Report }
+import ./inspection { CheckIn, Condition }
 import ./licensing { Plan }
 import ./placement { Slot }
 import ./provisioning { Candidate, TabletPlan }
@@ -21,19 +21,21 @@ pub fn add_routes(edit router: http.Router<Text>) {
   router.change("POST /transfers/:id/accept", accept)
 }
 
-// A whole cart is accepted into a classroom, and loose tablets into a cart.
-data CheckIn is Json {
-  classroom_id: Int? = none,
-  cart_id: Int? = none,
-  damaged_ids: List<Int> = [],
-  missing_ids: List<Int> = [],
-}
-
+// A CheckIn as a preview takes it, with commas between the ids.
 data CheckInQuery is http.Query {
   classroom_id: Int? = none,
   cart_id: Int? = none,
   damaged_ids: IdList? = none,
   missing_ids: IdList? = none,
+}
+
+fn CheckInQuery.check_in(self) -> CheckIn {
+  CheckIn {
+    classroom_id: @classroom_id,
+    cart_id: @cart_id,
+    damaged_ids: @damaged_ids?.ids else [],
+    missing_ids: @missing_ids?.ids else [],
+  }
 }
 
 data IdList { ids: List<Int> }
@@ -70,19 +72,12 @@ data TabletArrival is Json {
   kept_student_ids: List<Int>,
 }
 
-fn preview(technician: Technician, edit tx: Tx, id: Int, to: CheckInQuery) -> Arrival {
+fn preview(technician: Technician, edit tx: Tx, id: Int, query: CheckInQuery) -> Arrival {
   incoming = access.incoming(technician, edit tx, id)
-  check_in = CheckIn {
-    classroom_id: to.classroom_id,
-    cart_id: to.cart_id,
-    damaged_ids: to.damaged_ids?.ids else [],
-    missing_ids: to.missing_ids?.ids else [],
-  }
-
-  work_out(technician.manager, edit tx, incoming, check_in).arrival
+  work_out(technician.manager, edit tx, incoming, query.check_in()).arrival
 }
 
-fn accept(technician: Technician, edit tx: Tx, id: Int, to: CheckIn) -> Arrival {
+fn accept(technician: Technician, edit tx: Tx, id: Int, check_in: CheckIn) -> Arrival {
   // What's saved is what was planned.
   claim before provisioning.save(_, _, saved) {
     last provisioning.plan returned planned and saved == planned
@@ -91,10 +86,10 @@ fn accept(technician: Technician, edit tx: Tx, id: Int, to: CheckIn) -> Arrival 
   claim if succeeds { provisioning.save returned _ }
 
   // A tablet that didn't arrive is never moved.
-  claim before access.move_tablet(_, moved, _, _, _, _) { not to.missing_ids.has(moved) }
+  claim before access.move_tablet(_, moved, _, _, _, _) { not check_in.missing_ids.has(moved) }
 
   incoming = access.incoming(technician, edit tx, id)
-  Decision { arrival, plans } = work_out(technician.manager, edit tx, incoming, to)
+  Decision { arrival, plans } = work_out(technician.manager, edit tx, incoming, check_in)
   provisioning.save(access.incoming_seats(incoming), edit tx, plans)
   carry_out(technician.manager, edit tx, incoming, arrival)
   tx.execute(access.record_outcomes(incoming))
@@ -114,9 +109,9 @@ fn find_places(
   edit tx: Tx,
   incoming: Incoming,
   checked: [IncomingTablet],
-  to: CheckIn,
+  check_in: CheckIn,
 ) -> Places {
-  match (incoming.pending.transfer.cart_id, to.classroom_id, to.cart_id) {
+  match (incoming.pending.transfer.cart_id, check_in.classroom_id, check_in.cart_id) {
     (some(cart_id), some(classroom_id), none) => Places {
       classroom: classrooms.find(manager.user, edit tx, classroom_id),
       cart_id,
@@ -154,18 +149,18 @@ data KeptAssignment is Row { tablet_id: Int, student_id: Int }
 // `plans` is for the missing tablets too, whose licenses the reply leaves out.
 data Decision { arrival: Arrival, plans: List<TabletPlan> }
 
-fn work_out(manager: Manager, edit tx: Tx, incoming: Incoming, to: CheckIn) -> Decision {
+fn work_out(manager: Manager, edit tx: Tx, incoming: Incoming, check_in: CheckIn) -> Decision {
   // No tablet that's listed as missing arrives.
   claim if succeeds {
     every tablet in result.arrival.tablets {
-      tablet.condition is not :missing and not to.missing_ids.has(tablet.id.value)
+      tablet.condition is not :missing and not check_in.missing_ids.has(tablet.id.value)
     }
   }
 
   // One that's listed as damaged arrives damaged, and one that isn't working is given no seat.
   claim if succeeds {
     every tablet in result.arrival.tablets {
-      (tablet.condition is :damaged or not to.damaged_ids.has(tablet.id.value))
+      (tablet.condition is :damaged or not check_in.damaged_ids.has(tablet.id.value))
         and (tablet.condition is :working or tablet.licenses.assigned.is_empty())
     }
   }
@@ -181,10 +176,10 @@ fn work_out(manager: Manager, edit tx: Tx, incoming: Incoming, to: CheckIn) -> D
   offered = tx.all<IncomingTablet>(
     "select * from {access.incoming_tablets(incoming)} order by cart_id, slot"
   )
-  checked = inspect(offered, Report { damaged_ids: to.damaged_ids, missing_ids: to.missing_ids })
+  checked = inspect(offered, check_in)
   arriving = checked.filter(arrives)
   missing = checked.filter(tablet => not arrives(tablet))
-  Places { classroom, cart_id, slots } = find_places(manager, edit tx, incoming, checked, to)
+  Places { classroom, cart_id, slots } = find_places(manager, edit tx, incoming, checked, check_in)
   school = schools.find(edit tx, classroom.school_id)
 
   holdings = tx.all<Holding>("select * from {access.incoming_holdings(incoming)} order by app_id")
@@ -226,11 +221,11 @@ fn work_out(manager: Manager, edit tx: Tx, incoming: Incoming, to: CheckIn) -> D
 }
 
 // Returns the same tablets, each in the condition that it was found in.
-fn inspect(offered: [IncomingTablet], report: Report) -> List<IncomingTablet> {
-  report.check(offered.map(tablet => tablet.id))
+fn inspect(offered: [IncomingTablet], check_in: CheckIn) -> List<IncomingTablet> {
+  check_in.check_lists(offered.map(tablet => tablet.id))
   offered.map(tablet => IncomingTablet {
     ..tablet,
-    condition: report.condition_of(tablet.id, tablet.condition),
+    condition: check_in.condition_of(tablet.id, tablet.condition),
   })
 }
 

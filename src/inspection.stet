@@ -12,10 +12,17 @@ pub type Outcome = arrived | damaged | missing
 pub Outcome is Json
 pub Outcome is Row
 
-pub data Report { damaged_ids: List<Int>, missing_ids: List<Int> }
+// Where a transfer's receiver puts the tablets, and which weren't found working. A whole cart goes
+// into a classroom, and loose tablets into a cart.
+pub data CheckIn is Json {
+  classroom_id: Int? = none,
+  cart_id: Int? = none,
+  damaged_ids: List<Int> = [],
+  missing_ids: List<Int> = [],
+}
 
 // `ids` are those of the transfer's tablets.
-pub fn Report.check(self, ids: [Int]) {
+pub fn CheckIn.check_lists(self, ids: [Int]) {
   claim succeeds
     == (@damaged_ids.all(id => ids.has(id) and not @missing_ids.has(id))
       and @missing_ids.all(id => ids.has(id)))
@@ -30,6 +37,6 @@ pub fn Report.check(self, ids: [Int]) {
 }
 
 // Returns a tablet's condition once it's checked in. Leaving one off the lists doesn't repair it.
-pub fn Report.condition_of(self, id: Int, before: Condition) -> Condition {
+pub fn CheckIn.condition_of(self, id: Int, before: Condition) -> Condition {
   if @missing_ids.has(id) { :missing } else if @damaged_ids.has(id) { :damaged } else { before }
 }

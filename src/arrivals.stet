@@ -6,8 +6,8 @@ import server/db { Tx }
 import server/http
 import server/row_ids { Id }
 import server/verbs { Verbs }
-import ./access { Holding, Incoming, IncomingTablet, Manager, Tablets, Technician }
-import ./carts
+import ./access { Holding, Incoming, IncomingTablet, Manager, School, Tablets, Technician }
+import ./carts { Cart }
 import ./classrooms { Classroom }
 import ./inspection { CheckIn, Condition }
 import ./licensing { Plan }
@@ -99,53 +99,6 @@ fn accept(technician: Technician, edit tx: Tx, id: Int, check_in: CheckIn) -> Ar
 
 // ## Working it out
 
-fn arrives(tablet: IncomingTablet) -> Bool { tablet.condition is not :missing }
-
-// Where the tablets go, with a slot for each that arrives, in their order.
-data Places { classroom: Classroom, cart_id: Int, slots: List<Slot> }
-
-fn find_places(
-  manager: Manager,
-  edit tx: Tx,
-  incoming: Incoming,
-  checked: [IncomingTablet],
-  check_in: CheckIn,
-) -> Places {
-  match (incoming.pending.transfer.cart_id, check_in.classroom_id, check_in.cart_id) {
-    (some(cart_id), some(classroom_id), none) => Places {
-      classroom: classrooms.find(manager.user, edit tx, classroom_id),
-      cart_id,
-      slots: checked.filter(arrives).map(tablet => tablet.slot),
-    }
-    (none, none, some(cart_id)) => places_in_cart(manager, edit tx, checked, cart_id)
-    (some(_), _, _) => fail error.bad_request("This is a whole cart, so send just a classroom_id.")
-    (none, _, _) => fail error.bad_request("These are loose tablets, so send just a cart_id.")
-  }
-}
-
-fn places_in_cart(
-  manager: Manager,
-  edit tx: Tx,
-  checked: [IncomingTablet],
-  cart_id: Int,
-) -> Places {
-  cart = carts.find(manager.user, edit tx, cart_id)
-  if checked.first_where(tablet => tablet.cart_id == cart_id) is some(tablet) {
-    fail error.conflict("Tablet {tablet.id} is in that cart already.", code: "already_there")
-  }
-
-  free = carts.free_slots(manager, edit tx, cart)
-  needed = checked.count(arrives)
-  if free.size < needed {
-    fail error.conflict("The cart has room for {free.size} of {needed}.", code: "no_room")
-  }
-
-  classroom = classrooms.find(manager.user, edit tx, cart.classroom_id)
-  Places { classroom, cart_id, slots: free[..needed] }
-}
-
-data KeptAssignment is Row { tablet_id: Int, student_id: Int }
-
 // `plans` is for the missing tablets too, whose licenses the reply leaves out.
 data Decision { arrival: Arrival, plans: List<TabletPlan> }
 
@@ -167,66 +120,148 @@ fn work_out(manager: Manager, edit tx: Tx, incoming: Incoming, check_in: CheckIn
 
   // What the reply says of a tablet's licenses is in the plans, which are what's saved.
   claim if succeeds {
-    every i, tablet in result.arrival.tablets {
-      result.plans.get(i)
-        == some(TabletPlan { tablet_id: tablet.id.value, licenses: tablet.licenses })
+    every tablet in result.arrival.tablets {
+      result.plans.has(TabletPlan { tablet_id: tablet.id.value, licenses: tablet.licenses })
     }
   }
 
-  offered = tx.all<IncomingTablet>(
-    "select * from {access.incoming_tablets(incoming)} order by cart_id, slot"
-  )
-  checked = inspect(offered, check_in)
-  arriving = checked.filter(arrives)
-  missing = checked.filter(tablet => not arrives(tablet))
-  Places { classroom, cart_id, slots } = find_places(manager, edit tx, incoming, checked, check_in)
-  school = schools.find(edit tx, classroom.school_id)
-
-  holdings = tx.all<Holding>("select * from {access.incoming_holdings(incoming)} order by app_id")
-  candidates = (arriving + missing).map(tablet => Candidate {
-    id: tablet.id,
-    is_working: tablet.condition is :working,
-  })
-
-  plans = provisioning.plan(manager, edit tx, candidates, holdings, classroom)
-  working_ids = candidates.filter(each => each.is_working).map(each => each.id)
-
-  // A student keeps a working tablet that comes to their own classroom. These are the rows that the
-  // technician could see anyway, so there are none if the tablets come from another school.
-  kept = tx.all<KeptAssignment>("""
-    select tablet_id, student_id
-    from {access.open_assignments(manager.user)} join {access.students(manager.user)} on student.id = student_id
-    where tablet_id = any({working_ids}) and student.classroom_id = {classroom.id} order by student_id
-    """)
-
+  checked = inspect(edit tx, incoming, check_in)
+  places = find_places(manager, edit tx, incoming, checked, check_in)
+  plans = plan_licenses(manager, edit tx, incoming, checked, places.classroom)
+  kept = find_kept(manager, edit tx, checked, places.classroom)
   arrival = Arrival {
-    classroom_id: classroom.id,
-    cart_id,
+    classroom_id: places.classroom.id,
+    cart_id: places.cart_id,
     keeps_local_settings: not incoming.changes_school(),
-    tablets: List.filled_by(arriving.size, i => TabletArrival {
-      id: Id<Tablets>(arriving[i].id),
-      serial: arriving[i].serial,
-      name: placement.tablet_name(school.code, classroom.code, cart_id, slots[i]),
-      slot: slots[i],
-      condition: arriving[i].condition,
-      licenses: plans[i].licenses,
-      kept_student_ids: kept
-        .filter(each => each.tablet_id == arriving[i].id)
-        .map(each => each.student_id),
-    }),
-    missing_ids: missing.map(tablet => tablet.id).sorted(),
+    tablets: checked.filter(arrives).map(tablet => describe(tablet, places, plans, kept)),
+    missing_ids: checked.filter(tablet => not arrives(tablet)).map(tablet => tablet.id).sorted(),
   }
 
   Decision { arrival, plans }
 }
 
-// Returns the same tablets, each in the condition that it was found in.
-fn inspect(offered: [IncomingTablet], check_in: CheckIn) -> List<IncomingTablet> {
+fn arrives(tablet: IncomingTablet) -> Bool { tablet.condition is not :missing }
+
+// A transfer's tablets, each in the condition that it was found in. They're in the order of their
+// old carts and slots, which is also the order in which they get slots and seats. No two have the
+// same id, so whatever is worked out for a tablet can be looked up by that.
+type Checked = List<IncomingTablet>
+  where every i in 0..it.size {
+    every j in 0..i { it[j].id != it[i].id }
+  }
+
+fn inspect(edit tx: Tx, incoming: Incoming, check_in: CheckIn) -> Checked {
+  offered = tx.all<IncomingTablet>(
+    "select * from {access.incoming_tablets(incoming)} order by cart_id, slot"
+  )
   check_in.check_lists(offered.map(tablet => tablet.id))
+
+  // allow(slow-guard): A transfer has at most 100 tablets.
   offered.map(tablet => IncomingTablet {
     ..tablet,
     condition: check_in.condition_of(tablet.id, tablet.condition),
   })
+}
+
+// Where the tablets go. `slots` has one for each that arrives, by its id.
+data Places { school: School, classroom: Classroom, cart_id: Int, slots: Map<Int, Slot> }
+
+fn find_places(
+  manager: Manager,
+  edit tx: Tx,
+  incoming: Incoming,
+  checked: [IncomingTablet],
+  check_in: CheckIn,
+) -> Places {
+  (classroom_id, cart_id, slots) = match (
+    incoming.pending.transfer.cart_id,
+    check_in.classroom_id,
+    check_in.cart_id,
+  ) {
+    (some(cart_id), some(classroom_id), none) =>
+      (classroom_id, cart_id, Map.of(checked.filter(arrives), tablet => (tablet.id, tablet.slot)))
+    (none, none, some(cart_id)) => {
+      cart = carts.find(manager.user, edit tx, cart_id)
+      (cart.classroom_id, cart_id, slots_in(manager, edit tx, checked, cart))
+    }
+    (some(_), _, _) => fail error.bad_request("This is a whole cart, so send just a classroom_id.")
+    (none, _, _) => fail error.bad_request("These are loose tablets, so send just a cart_id.")
+  }
+
+  classroom = classrooms.find(manager.user, edit tx, classroom_id)
+  Places { school: schools.find(edit tx, classroom.school_id), classroom, cart_id, slots }
+}
+
+// Gives the loose tablets that arrive a cart's lowest free slots.
+fn slots_in(
+  manager: Manager,
+  edit tx: Tx,
+  checked: [IncomingTablet],
+  cart: Cart,
+) -> Map<Int, Slot> {
+  if checked.first_where(tablet => tablet.cart_id == cart.id) is some(tablet) {
+    fail error.conflict("Tablet {tablet.id} is in that cart already.", code: "already_there")
+  }
+
+  (free, arriving) = (carts.free_slots(manager, edit tx, cart), checked.filter(arrives))
+  if free.size < arriving.size {
+    fail error.conflict("The cart has room for {free.size} of {arriving.size}.", code: "no_room")
+  }
+
+  Map.of_pairs(List.filled_by(arriving.size, i => (arriving[i].id, free[i])))
+}
+
+// The missing tablets are planned for too, since they give up their seats.
+fn plan_licenses(
+  manager: Manager,
+  edit tx: Tx,
+  incoming: Incoming,
+  checked: [IncomingTablet],
+  classroom: Classroom,
+) -> List<TabletPlan> {
+  holdings = tx.all<Holding>("select * from {access.incoming_holdings(incoming)} order by app_id")
+  candidates =
+    checked.map(tablet => Candidate { id: tablet.id, is_working: tablet.condition is :working })
+  provisioning.plan(manager, edit tx, candidates, holdings, classroom)
+}
+
+data KeptAssignment is Row { tablet_id: Int, student_id: Int }
+
+// A student keeps a working tablet that comes to their own classroom. These are the rows that the
+// technician could see anyway, so there are none if the tablets come from another school.
+fn find_kept(
+  manager: Manager,
+  edit tx: Tx,
+  checked: [IncomingTablet],
+  classroom: Classroom,
+) -> List<KeptAssignment> {
+  working_ids = checked.filter(tablet => tablet.condition is :working).map(tablet => tablet.id)
+  tx.all<KeptAssignment>("""
+    select tablet_id, student_id
+    from {access.open_assignments(manager.user)} join {access.students(manager.user)} on student.id = student_id
+    where tablet_id = any({working_ids}) and student.classroom_id = {classroom.id} order by student_id
+    """)
+}
+
+// Returns the reply's entry for a tablet that arrives. `plans` and `kept` are about all of them.
+fn describe(
+  tablet: IncomingTablet,
+  places: Places,
+  plans: [TabletPlan],
+  kept: [KeptAssignment],
+) -> TabletArrival {
+  slot = places.slots[tablet.id]
+  plan =
+    plans.first_where(each => each.tablet_id == tablet.id) else panic("every tablet is planned for")
+  TabletArrival {
+    id: Id<Tablets>(tablet.id),
+    serial: tablet.serial,
+    name: placement.tablet_name(places.school.code, places.classroom.code, places.cart_id, slot),
+    slot,
+    condition: tablet.condition,
+    licenses: plan.licenses,
+    kept_student_ids: kept.filter(each => each.tablet_id == tablet.id).map(each => each.student_id),
+  }
 }
 
 // ## Doing it

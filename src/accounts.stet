@@ -6,13 +6,13 @@ import server/auth
 import server/db { Page, Tx }
 import server/http { Created }
 import server/row
-import server/verbs { Verbs }
 import ./access { Admin, Manager, Role }
 import ./api { Added, Name, Paging }
+import ./queries { Routes }
 import ./schools
 
-pub fn add_routes(edit router: http.Router<Text>) {
-  router.query("GET /accounts", list_accounts)
+pub fn add_routes(edit router: any Routes of Text) {
+  router.get("GET /accounts", list_accounts)
   router.change("POST /accounts", create_account)
 
   // A token is never stored, so a retry can't be sent the same one. It gets a new one.

@@ -4,12 +4,12 @@ import json { Json }
 import sql { Row }
 import server/db { Page, Tx }
 import server/http { Created }
-import server/verbs { Verbs }
 import ./access { Admin, User }
 import ./api { Added, Name, Paging }
+import ./queries { Routes }
 
-pub fn add_routes(edit router: http.Router<Text>) {
-  router.query("GET /apps", list_apps)
+pub fn add_routes(edit router: any Routes of Text) {
+  router.get("GET /apps", list_apps)
   router.change("POST /apps", create_app)
 }
 

@@ -5,7 +5,6 @@ import sql { Row }
 import server/db { Tx }
 import server/http
 import server/row_ids { Id }
-import server/verbs { Verbs }
 import ./access { Holding, Incoming, IncomingTablet, Manager, School, Tablets, Technician }
 import ./carts { Cart }
 import ./classrooms { Classroom }
@@ -13,11 +12,12 @@ import ./inspection { CheckIn, Condition }
 import ./licensing { Plan }
 import ./placement { Slot }
 import ./provisioning { Candidate, TabletPlan }
+import ./queries { Routes }
 import ./schools
 import ./transfers
 
-pub fn add_routes(edit router: http.Router<Text>) {
-  router.query("GET /transfers/:id/preview", preview)
+pub fn add_routes(edit router: any Routes of Text) {
+  router.get("GET /transfers/:id/preview", preview)
   router.change("POST /transfers/:id/accept", accept)
 }
 

@@ -5,14 +5,14 @@ import sql { Row }
 import server/db { Page, Tx }
 import server/http { Created }
 import server/row
-import server/verbs { Verbs }
 import ./access { Manager, User }
 import ./api { Added, Paging }
 import ./classrooms
 import ./placement { Slot }
+import ./queries { Routes }
 
-pub fn add_routes(edit router: http.Router<Text>) {
-  router.query("GET /carts", list_carts)
+pub fn add_routes(edit router: any Routes of Text) {
+  router.get("GET /carts", list_carts)
   router.change("POST /carts", create_cart)
 }
 

@@ -4,19 +4,19 @@ import json { Json }
 import sql { Row }
 import server/db { Page, Tx }
 import server/http { Created }
-import server/verbs { Verbs }
 import ./access { Manager, User }
 import ./api { Added, Code, Paging }
 import ./apps { App }
 import ./checklist { Needs }
 import ./layers { Key }
+import ./queries { Routes }
 import ./schools
 
-pub fn add_routes(edit router: http.Router<Text>) {
-  router.query("GET /classrooms", list_classrooms)
+pub fn add_routes(edit router: any Routes of Text) {
+  router.get("GET /classrooms", list_classrooms)
   router.change("POST /classrooms", create_classroom)
   router.change("PUT /classrooms/:id/teacher", set_teacher)
-  router.query("GET /classrooms/:id/needs", needs)
+  router.get("GET /classrooms/:id/needs", needs)
   router.change("PUT /classrooms/:id/needs", set_needs)
 }
 

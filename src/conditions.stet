@@ -3,15 +3,14 @@ import error
 import json { Json }
 import sql
 import server/db { Tx }
-import server/http
-import server/verbs { Verbs }
 import ./access { Manager, Tablets, User }
 import ./carts { Cart }
 import ./inspection { Condition }
 import ./provisioning
+import ./queries { Routes }
 import ./tablets { Spot, Tablet }
 
-pub fn add_routes(edit router: http.Router<Text>) {
+pub fn add_routes(edit router: any Routes of Text) {
   router.change("PUT /tablets/:id/condition", set_condition)
 }
 

@@ -3,20 +3,19 @@ import error
 import json { AsText, Json }
 import sql { Row }
 import server/db { Tx }
-import server/http
 import server/row
-import server/verbs { Verbs }
 import ./access { Admin, Manager, User }
 import ./layers { Key, Layers, Settings }
+import ./queries { Routes }
 
-pub fn add_routes(edit router: http.Router<Text>) {
-  router.query("GET /settings", show_district)
+pub fn add_routes(edit router: any Routes of Text) {
+  router.get("GET /settings", show_district)
   router.change("PUT /settings", set_district)
-  router.query("GET /schools/:id/settings", show_school)
+  router.get("GET /schools/:id/settings", show_school)
   router.change("PUT /schools/:id/settings", set_school)
-  router.query("GET /classrooms/:id/settings", show_classroom)
+  router.get("GET /classrooms/:id/settings", show_classroom)
   router.change("PUT /classrooms/:id/settings", set_classroom)
-  router.query("GET /tablets/:id/settings", show_tablet)
+  router.get("GET /tablets/:id/settings", show_tablet)
   router.change("PUT /tablets/:id/settings/local", set_local)
   router.change("PUT /tablets/:id/settings/device", set_device)
 }

@@ -4,21 +4,21 @@ import json { Json }
 import sql { Row }
 import server/db { Page, Tx }
 import server/http { Created }
-import server/verbs { Verbs }
 import ./access { LicenseRow, Manager, User }
 import ./api { Added, Paging }
 import ./apps
 import ./licensing { License, Owner }
+import ./queries { Routes }
 import ./schools
 import ./tablets
 
-pub fn add_routes(edit router: http.Router<Text>) {
-  router.query("GET /licenses", list_licenses)
-  router.query("GET /licenses/:id", find)
+pub fn add_routes(edit router: any Routes of Text) {
+  router.get("GET /licenses", list_licenses)
+  router.get("GET /licenses/:id", find)
   router.change("POST /licenses", create_license)
   router.change("PATCH /licenses/:id", set_purchased)
   router.change("DELETE /licenses/:id", remove_license)
-  router.query("GET /tablets/:id/licenses", list_held)
+  router.get("GET /tablets/:id/licenses", list_held)
   router.change("PUT /tablets/:id/licenses/:license_id", assign)
   router.change("DELETE /tablets/:id/licenses/:license_id", release)
 }

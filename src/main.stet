@@ -21,14 +21,14 @@ import ./database
 import ./health
 import ./licenses
 import ./provisioning
-import ./queries
+import ./queries { Routes }
 import ./readiness
 import ./schools
 import ./students
 import ./tablets
 import ./transfers
 
-fn add_routes(edit router: http.Router<Text>) {
+pub fn add_routes(edit router: any Routes of Text) {
   schools.add_routes(edit router)
   accounts.add_routes(edit router)
   apps.add_routes(edit router)
@@ -43,7 +43,7 @@ fn add_routes(edit router: http.Router<Text>) {
   readiness.add_routes(edit router)
   transfers.add_routes(edit router)
   arrivals.add_routes(edit router)
-  health.add_routes(edit router)
+  router.add(health.add_routes)
 }
 
 // HOSTS lists the names that the server answers to, and DATABASE_URL names the database.
@@ -78,7 +78,7 @@ pub fn main() {
           request => access.sign_in(request, admin_token),
           http.json_errors,
           add_routes,
-          order: queries.Strict {},
+          order: queries.Strict(add_routes),
         )
       }
     })

@@ -1,15 +1,14 @@
 // Licensing many tablets at once, for the apps that their classroom needs.
 import json { Json }
 import server/db { Tx }
-import server/http
-import server/verbs { Verbs }
 import ./access { Editable, Holding, LicenseRow, Manager, Seats }
 import ./carts
 import ./classrooms { Classroom }
 import ./licenses { Seat }
 import ./licensing { FreeSeats, Holder, License, Plan, is_foreign, must_release }
+import ./queries { Routes }
 
-pub fn add_routes(edit router: http.Router<Text>) {
+pub fn add_routes(edit router: any Routes of Text) {
   router.change("POST /carts/:id/assign-licenses", assign_needed)
   router.change("POST /carts/:id/release-unneeded-licenses", release_unneeded)
 }

@@ -1,11 +1,16 @@
 // The query parameters that a route takes, and those that it refuses.
 import keys
+import server/db
 import server/scenarios { Reply, anonymous }
 import server/test_db
+import ./access { User }
+import ./api { Paging }
 import ./district {
   admin, check_in, created, ids_at, offer_cart, outcomes, test_keys, users_of, with_id, with_server,
 }
 import ./fixtures { FullCart, TwoRooms, full_cart, two_rooms }
+import ./health
+import ./main
 
 with scenarios, Keys, keys.KeyChecks = test_keys()
 
@@ -54,12 +59,19 @@ fn routes(id: Str) -> List<(Text, Text)> {
     .map(((method, pattern)) => (method, scenarios.fill_in_path(pattern, [id])[0]))
 }
 
+// Returns the parameters that any route takes, including one that's added later.
+fn every_parameter() -> Set<Text> {
+  with db.Pool = db.new_pool(), db.Db = test_db.of_scene(), health.Pulse = health.LastAnswer() {
+    Set.of(Strict(main.add_routes).taken.values().flat_map(names => names))
+  }
+}
+
 // "!" isn't a value of any parameter, so a route that reads one has to refuse it too.
 test "no route ignores a parameter, whichever other route takes it" {
   with_server(() => {
     FullCart { lincoln, maple, cart, .. } = full_cart()
     _ = created(offer_cart(lincoln.technician, cart, maple.id))
-    names = Set.of(scenarios.served_routes().flat_map(((_, pattern)) => parameters_of(pattern)))
+    names = every_parameter()
     expect names.has("missing_ids")
     for (method, path) in routes("1") {
       client = if path.ends_with("/preview") { maple.technician } else { admin() }
@@ -164,6 +176,25 @@ test "a refusal names the first unknown parameter, or one that's sent twice" {
     for (query, field) in [("y=1&x=1", "y"), ("cart_id=1&cart_id=2", "cart_id")] {
       reply = tom.get("/tablets?{query}")
       expect reply.status() == 400 and reply.text_at("field") == field
+    }
+  })
+}
+
+data Search is http.Query { word: Text? = none, color: Text? = none }
+
+fn search(_: User, edit _tx: Tx, _id: Int, _search: Search, _paging: Paging) {}
+
+test "a new route takes its handler's query fields, and none if it isn't added with get" {
+  with_server(() => {
+    with db.Pool = db.new_pool(), db.Db = test_db.of_scene() {
+      strict = Strict(router => {
+        router.get("GET /noted/:id", search)
+        router.query("GET /forgotten/:id", search)
+        router.change("POST /noted/:id", search)
+      })
+
+      expect strict.taken.keys() == ["GET /noted/:id"]
+      expect strict.taken["GET /noted/:id"].sorted() == ["after", "color", "limit", "word"]
     }
   })
 }

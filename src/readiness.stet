@@ -2,8 +2,6 @@
 import json { Json }
 import sql { Row }
 import server/db { Page, Tx }
-import server/http
-import server/verbs { Verbs }
 import ./access { Holding, User }
 import ./api { Paging }
 import ./apps { App }
@@ -11,10 +9,11 @@ import ./checklist { Equipment, Lacks, Needs }
 import ./classrooms
 import ./configuration { Inherited }
 import ./layers { Key }
+import ./queries { Routes }
 import ./tablets { Tablet }
 
-pub fn add_routes(edit router: http.Router<Text>) {
-  router.query("GET /classrooms/:id/readiness", show_readiness)
+pub fn add_routes(edit router: any Routes of Text) {
+  router.get("GET /classrooms/:id/readiness", show_readiness)
 }
 
 // It has just the keys of a tablet's own settings, since a page of their values could be 100 MB.

@@ -3,12 +3,12 @@ import error
 import json { Json }
 import server/db { Page, Tx }
 import server/http { Created }
-import server/verbs { Verbs }
 import ./access { Admin, Manager, School, User }
 import ./api { Added, Code, Name, Paging }
+import ./queries { Routes }
 
-pub fn add_routes(edit router: http.Router<Text>) {
-  router.query("GET /schools", list_schools)
+pub fn add_routes(edit router: any Routes of Text) {
+  router.get("GET /schools", list_schools)
   router.change("POST /schools", create_school)
 }
 

@@ -5,18 +5,18 @@ import sql { Row }
 import server/db { Page, Tx }
 import server/http { Created }
 import server/row
-import server/verbs { Verbs }
 import ./access { Assignment, Manager, User }
 import ./api { Added, Name, Paging }
 import ./classrooms
+import ./queries { Routes }
 import ./tablets
 
-pub fn add_routes(edit router: http.Router<Text>) {
-  router.query("GET /students", list_students)
+pub fn add_routes(edit router: any Routes of Text) {
+  router.get("GET /students", list_students)
   router.change("POST /students", create_student)
   router.change("PUT /students/:id/classroom", move_student)
   router.change("DELETE /students/:id", remove_student)
-  router.query("GET /tablets/:id/students", list_assignments)
+  router.get("GET /tablets/:id/students", list_assignments)
   router.change("PUT /tablets/:id/students/:student_id", assign)
   router.change("DELETE /tablets/:id/students/:student_id", unassign)
 }

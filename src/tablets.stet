@@ -5,18 +5,18 @@ import json { Json }
 import sql { Row }
 import server/db { Page, Tx }
 import server/http { Created }
-import server/verbs { Verbs }
 import ./access { Admin, LastAssignment, LastStudent, Manager, User }
 import ./api { Added, Paging }
 import ./carts { Cart }
 import ./classrooms
 import ./inspection { Condition }
 import ./placement { Slot }
+import ./queries { Routes }
 import ./schools
 
-pub fn add_routes(edit router: http.Router<Text>) {
-  router.query("GET /tablets", list_tablets)
-  router.query("GET /tablets/:id", show_tablet)
+pub fn add_routes(edit router: any Routes of Text) {
+  router.get("GET /tablets", list_tablets)
+  router.get("GET /tablets/:id", show_tablet)
   router.change("POST /tablets", register)
   router.change("DELETE /tablets/:id", retire)
 }

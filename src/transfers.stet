@@ -5,18 +5,18 @@ import sql { Row }
 import server/db { Page, Tx }
 import server/http { Created }
 import server/row
-import server/verbs { Verbs }
 import ./access { Manager, Pending, Status, Technician, Transfer }
 import ./api { Added, Paging }
 import ./carts
 import ./inspection { Outcome }
 import ./placement
+import ./queries { Routes }
 import ./schools
 import ./tablets { Tablet }
 
-pub fn add_routes(edit router: http.Router<Text>) {
-  router.query("GET /transfers", list_transfers)
-  router.query("GET /transfers/:id", show_transfer)
+pub fn add_routes(edit router: any Routes of Text) {
+  router.get("GET /transfers", list_transfers)
+  router.get("GET /transfers/:id", show_transfer)
   router.change("POST /transfers", create_transfer)
   router.change("POST /transfers/:id/cancel", cancel)
   router.change("POST /transfers/:id/decline", decline)

@@ -105,7 +105,7 @@ def past_students(school, tablets):
 def read_routes():
     """Returns the path of each GET route, including any that's added later."""
     source = "".join(file.read_text() for file in sorted(SOURCE.glob("*.stet")))
-    return re.findall(r'router\.query\(\s*"GET ([^"]+)"', source)
+    return re.findall(r'router\.(?:get|query)\(\s*"GET ([^"]+)"', source)
 
 
 def costs(code, app, load):

@@ -11,7 +11,7 @@
 5. No tablet or cart is transferred until the receiving school's technician accepts, and then all that isn't missing moves, once.
 6. A transfer never costs a working tablet a license that may go with it.
 7. A teacher is never told that a tablet is ready while it lacks something.
-8. A tablet that isn't working never holds a shared seat (a school's or the district's) or a student, and is never called ready. It gives those up as it stops working, whether it's marked so or checked in so. It keeps its device licenses, its history, and whichever of its own settings a working tablet would.
+8. A tablet that isn't working never holds a shared seat (a school's or the district's) or a student, and is never called ready. It gives those up as it stops working, whether it's marked so or checked in so. That costs it none of its device licenses, its own settings or its history, and it may be given more device licenses and settings.
 9. A tablet that didn't arrive never becomes the receiving school's, unless it was that school's already.
 10. `last_students` never names a student who didn't have that tablet, or who has been removed.
 11. A tablet shows a caller the same `last_students` in a list as it does by itself.
